@@ -49,3 +49,76 @@ pub fn Timeline.of(spans: [Span]) -> Timeline {
 
   Timeline { spans: merged }
 }
+
+// Returns the seconds of `window` that aren't in this timeline.
+pub fn Timeline.gaps_in(self, window: Span) -> Timeline {
+  claim every second: Int {
+    result.has(second) == (window.has(second) and not @has(second))
+  }
+
+  var gaps = List<Span>(), start = window.start
+  for at, span in @spans {
+    invariant are_apart(gaps) and window.start <= start
+    invariant every gap in gaps { gap.end < start }
+    invariant every done in @spans[..at] { done.end <= start }
+    invariant every second: Int {
+      covers(gaps, second) == (window.has(second) and second < start and not covers(@spans, second))
+    }
+
+    end = min(span.start, window.end)
+    if start < end { gaps.push(Span { start, end }) }
+    start = max(start, span.end)
+  }
+
+  if start < window.end { gaps.push(Span { start, end: window.end }) }
+  Timeline { spans: gaps }
+}
+
+// Returns the seconds that are in both timelines. It searches `other` for each of this timeline's
+// spans, so a long `other` costs little.
+pub fn Timeline.intersection(self, other: Timeline) -> Timeline {
+  claim every second: Int { result.has(second) == (@has(second) and other.has(second)) }
+
+  var common = List<Span>()
+  for at, span in @spans {
+    invariant are_apart(common)
+    invariant every done in common {
+      every next in @spans[at..] { done.end < next.start }
+    }
+
+    invariant every second: Int {
+      covers(common, second) == (covers(@spans[..at], second) and other.has(second))
+    }
+
+    common.extend(other.cut_to(span).spans)
+  }
+
+  Timeline { spans: common }
+}
+
+// Returns the seconds of this timeline that are in `window`.
+fn Timeline.cut_to(self, window: Span) -> Timeline {
+  claim every second: Int { result.has(second) == (@has(second) and window.has(second)) }
+  claim every span in result.spans { window.start <= span.start and span.end <= window.end }
+
+  first = @spans.partition_point(span => span.end <= window.start)
+  var pieces = List<Span>()
+  for at in first..@spans.size {
+    invariant are_apart(pieces)
+    invariant every piece in pieces { window.start <= piece.start and piece.end <= window.end }
+    invariant every piece in pieces {
+      every next in @spans[at..] { piece.end < next.start }
+    }
+
+    invariant every second: Int {
+      covers(pieces, second) == (covers(@spans[..at], second) and window.has(second))
+    }
+
+    start = max(@spans[at].start, window.start)
+    end = min(@spans[at].end, window.end)
+    if start >= end { break }
+    pieces.push(Span { start, end })
+  }
+
+  Timeline { spans: pieces }
+}

@@ -39,3 +39,29 @@ test "merging matches the model" (pairs: List<(Near, Near)>) {
   spans = near_spans(pairs)
   expect Timeline.of(spans).spans == runs_where(second => is_in(spans, second))
 }
+
+test "gaps stop at the window's edges" {
+  window = Span { start: 0, end: 100 }
+  expect timeline([(-5, 10), (40, 50), (90, 200)]).gaps_in(window).spans
+    == spans_of([(10, 40), (50, 90)])
+  expect timeline([]).gaps_in(window).spans == [window]
+  expect timeline([(Int.min_value(), Int.max_value())]).gaps_in(window).spans.is_empty()
+}
+
+test "gaps match the model" (pairs: List<(Near, Near)>, a: Near, b: Near) {
+  spans = near_spans(pairs)
+  window = Span { start: min(a, b), end: max(a, b) }
+  expect Timeline.of(spans).gaps_in(window).spans
+    == runs_where(second => is_in([window], second) and not is_in(spans, second))
+}
+
+test "timelines that only touch have nothing in common" {
+  expect timeline([(10, 20)]).intersection(timeline([(0, 10), (20, 30)])).spans.is_empty()
+}
+
+test "an intersection matches the model" (a: List<(Near, Near)>, b: List<(Near, Near)>) {
+  left = near_spans(a)
+  right = near_spans(b)
+  expect Timeline.of(left).intersection(Timeline.of(right)).spans
+    == runs_where(second => is_in(left, second) and is_in(right, second))
+}
