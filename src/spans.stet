@@ -1,9 +1,18 @@
 // Arithmetic on stretches of whole seconds.
 
+part proofs/counting
+
 // The seconds from `start` up to, but not including, `end`.
 pub data Span { start: Int, end: Int } where start <= end
 
 pub spec fn Span.has(self, second: Int) -> Bool { @start <= second < @end }
+
+// The span's length. It's an i128 since a span may be as long as all the Ints.
+pub fn Span.seconds(self) -> i128 {
+  claim result == @end - @start
+
+  i128(@end) - @start
+}
 
 // Whether any of these spans has that second.
 pub spec fn covers(spans: [Span], second: Int) -> Bool {
@@ -121,4 +130,18 @@ fn Timeline.cut_to(self, window: Span) -> Timeline {
   }
 
   Timeline { spans: pieces }
+}
+
+// Counts the seconds of `window` that are in this timeline, by looking at each one.
+pub spec fn Timeline.count_in(self, window: Span) -> Int {
+  range_list(window.start, window.end).count(second => @has(second))
+}
+
+// Returns how many of this timeline's seconds are in `window`.
+pub fn Timeline.seconds_in(self, window: Span) -> i128 {
+  claim result == @count_in(window)
+
+  pieces = @cut_to(window)
+  proof lengths_count_seconds(pieces.spans, window.start, window.end)
+  pieces.spans.sum(span => span.seconds())
 }

@@ -65,3 +65,20 @@ test "an intersection matches the model" (a: List<(Near, Near)>, b: List<(Near, 
   expect Timeline.of(left).intersection(Timeline.of(right)).spans
     == runs_where(second => is_in(left, second) and is_in(right, second))
 }
+
+test "the longest span's length doesn't overflow" {
+  all_time = Span { start: Int.min_value(), end: Int.max_value() }
+  expect all_time.seconds() == 18_446_744_073_709_551_615
+  expect Timeline.of([all_time]).seconds_in(Span { start: -5, end: 5 }) == 10
+}
+
+test "counting seconds matches the model" (pairs: List<(Near, Near)>, a: Near, b: Near) {
+  spans = near_spans(pairs)
+  window = Span { start: min(a, b), end: max(a, b) }
+  var count = 0
+  for second in window.start..window.end {
+    if is_in(spans, second) { count += 1 }
+  }
+
+  expect Timeline.of(spans).seconds_in(window) == count
+}
