@@ -1,0 +1,29 @@
+// Days and weeks, as spans of Unix seconds. Each day runs from one midnight UTC to the next.
+import time { Date, DayNumber }
+import ./spans { Span }
+
+const seconds_per_day = 24 * 60 * 60
+
+// The last six days of the year 9999 can't start a week, since the rest of it would have no dates.
+pub type FirstDay = DayNumber where it <= 2_932_890
+
+// Seven days in a row. Days are numbered from 1970-01-01, which is 0.
+pub data Week { first_day: FirstDay }
+
+// Returns the week that starts on this date, or none if it would run past the year 9999.
+pub fn Week.starting(date: Date) -> Week? { Week { first_day: try FirstDay.of(date.day_number()) } }
+
+pub fn Week.last_day(self) -> DayNumber { @first_day + 6 }
+
+pub fn Week.span(self) -> Span {
+  claim result.start == @first_day * 86_400 and result.end == result.start + 604_800
+
+  Span { start: day_span(@first_day).start, end: day_span(@last_day()).end }
+}
+
+pub fn day_span(day: DayNumber) -> Span {
+  claim every second: Int { result.has(second) == (second.floor_div(86_400) == day) }
+
+  midnight = day * seconds_per_day
+  Span { start: midnight, end: midnight + seconds_per_day }
+}
