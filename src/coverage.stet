@@ -1,8 +1,12 @@
 // Totals the seconds that satellites were in view of a station.
 import maps
 import time { DayNumber }
-import ./spans { Span, Timeline }
+import ./spans { Span, Timeline, covers }
 import ./weeks { Week, day_span }
+
+// A pass as it was predicted or logged. The satellite rises at the start of `span`, and sets at its
+// end.
+pub data Pass { satellite: Text, span: Span }
 
 // What one satellite's week comes to.
 pub type Coverage {
@@ -21,6 +25,82 @@ pub type Coverage {
   // **Each second counts on the day that it falls in.**
   claim every day: DayNumber { @daily.has(day) == (0 <= day - @week.first_day < 7) }
   claim every day, seconds in @daily { seconds == @passes.count_in(day_span(day)) }
+
+// Whether any of the satellite's passes has that second.
+pub spec fn is_in_view(passes: [Pass], satellite: Str, second: Int) -> Bool {
+  any pass in passes { pass.satellite == satellite and pass.span.has(second) }
+}
+
+// Returns the coverage of each satellite that `passes` names, even if none of its seconds count.
+// The passes and the outages may overlap, and may come in any order.
+pub fn tally(week: Week, passes: [Pass], outages: [Span]) -> Map<Text, Coverage> {
+  claim every name: Text {
+    result.has(name) == any pass in passes { pass.satellite == name }
+  }
+
+  claim every _, coverage in result { coverage.week == week }
+
+  // **No second is lost or made up.**
+  claim every satellite, coverage in result {
+    every second: Int {
+      coverage.passes.has(second)
+        == (is_in_view(passes, satellite, second)
+          and week.span().has(second)
+          and not covers(outages, second))
+    }
+  }
+
+  // **Nobody is sold time when the antenna is down.**
+  claim every _, coverage in result {
+    every pass in coverage.passes.spans {
+      every outage in outages { min(pass.end, outage.end) <= max(pass.start, outage.start) }
+    }
+  }
+
+  // Keeping only what's in here both cuts a pass to the week and removes the outages from it.
+  in_service = Timeline.of(outages).gaps_in(week.span())
+
+  groups = passes.group_by(pass => pass.satellite)
+  var coverages = Map<Text, Coverage>()
+  for satellite, own in groups {
+    invariant every name: Text {
+      coverages.has(name) == (groups.has(name) and not _rest.has(name))
+    }
+
+    invariant every name, coverage in coverages {
+      coverage.week == week and every second: Int {
+        coverage.passes.has(second) == (is_in_view(passes, name, second) and in_service.has(second))
+      }
+    }
+
+    visible = merge(own).intersection(in_service)
+    prove every second: Int {
+      is_in_view(passes, satellite, second) == any pass in own { pass.span.has(second) }
+    }
+
+    prove every pass in visible.spans { visible.has(pass.start) and visible.has(pass.end - 1) }
+    coverages[satellite] = Coverage.of(week, visible)
+  }
+
+  prove every _, coverage in coverages {
+    every pass in coverage.passes.spans {
+      every outage in outages { min(pass.end, outage.end) <= max(pass.start, outage.start) }
+    }
+  } by {
+    spans.none_overlap(coverage.passes.spans, outages)
+  }
+
+  coverages
+}
+
+// Merges one satellite's passes.
+fn merge(passes: [Pass]) -> Timeline {
+  claim every second: Int {
+    result.has(second) == any pass in passes { pass.span.has(second) }
+  }
+
+  Timeline.of(passes.map(pass => pass.span))
+}
 
 // Totals merged passes that have already been cut to the week.
 fn Coverage.of(week: Week, take passes: Timeline) -> Coverage {

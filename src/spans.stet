@@ -1,6 +1,6 @@
 // Arithmetic on stretches of whole seconds.
 
-part proofs/counting
+part proofs/spans
 
 // The seconds from `start` up to, but not including, `end`.
 pub data Span { start: Int, end: Int } where start <= end
