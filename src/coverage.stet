@@ -123,3 +123,24 @@ fn Coverage.of(week: Week, take passes: Timeline) -> Coverage {
   proof spans.lengths_count_seconds(passes.spans, week.span().start, week.span().end)
   Coverage { week, passes, total: Int(maps.sum(daily, seconds => seconds)), daily }
 }
+
+// Whether a merged pass is too short to use. One of exactly `minimum` seconds is usable.
+pub fn is_short(pass: Span, minimum: Int) -> Bool {
+  claim result == (pass.end - pass.start < minimum)
+
+  pass.seconds() < minimum
+}
+
+// Returns the merged passes that are shorter than `minimum` seconds. They still count in the
+// totals.
+pub fn Coverage.short_passes(self, minimum: Int) -> List<Span> {
+  claim result == @passes.spans.filter(pass => pass.end - pass.start < minimum)
+
+  // **Nobody is turned away from a usable stretch.** Within `minimum` seconds of a short pass's
+  // rise, there's a second that doesn't count.
+  claim every pass in result {
+    pass.end < pass.start + minimum and not @passes.has(pass.end)
+  }
+
+  @passes.spans.filter(pass => is_short(pass, minimum))
+}

@@ -58,6 +58,25 @@ test "a satellite with nothing left is still listed" {
   expect tally(first_week, [], [span(5, 9)]).is_empty()
 }
 
+test "a pass is short only if it's under the minimum" {
+  coverage = coverage_of("a", [pass_of("a", 0, 59), pass_of("a", 100, 160)])
+  expect coverage.short_passes(60) == [span(0, 59)]
+  expect coverage.short_passes(0).is_empty()
+}
+
+test "a pass is judged once it's cut and merged, and midnight doesn't shorten it" {
+  passes = [
+    pass_of("a", -500, 10),
+    pass_of("a", 100, 140),
+    pass_of("a", 140, 180),
+    pass_of("a", 1000, 1200),
+    pass_of("a", day - 40, day + 40),
+  ]
+
+  expect coverage_of("a", passes, [span(1020, 1100)]).short_passes(60)
+    == [span(0, 10), span(1000, 1020)]
+}
+
 // A time within two seconds of a midnight, from the day before the week to the day after it.
 data Edge { midnight: Midnight, offset: Offset }
 type Midnight = Int where -1 <= it <= 8
