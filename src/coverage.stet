@@ -19,6 +19,11 @@ pub type Coverage {
   claim @total == @passes.spans.sum(pass => pass.seconds())
   claim @total == maps.sum(@daily, seconds => seconds)
 
+  // **No second is outside the week.**
+  claim every pass in @passes.spans {
+    @week.span().start <= pass.start and pass.end <= @week.span().end
+  }
+
   // **No second is counted twice.**
   claim @total == @passes.count_in(@week.span())
 

@@ -4,13 +4,13 @@ import ./spans { Span }
 
 const seconds_per_day = 24 * 60 * 60
 
-// The last six days of the year 9999 can't start a week, since the rest of it would have no dates.
-pub type FirstDay = DayNumber where it <= 2_932_890
+// Dates stop with the year 9999, and the midnight that ends a week needs one.
+pub type FirstDay = DayNumber where it <= 2_932_889
 
 // Seven days in a row. Days are numbered from 1970-01-01, which is 0.
 pub data Week { first_day: FirstDay }
 
-// Returns the week that starts on this date, or none if it would run past the year 9999.
+// Returns the week that starts on this date, or none if it would end after the year 9999.
 pub fn Week.starting(date: Date) -> Week? { Week { first_day: try FirstDay.of(date.day_number()) } }
 
 pub fn Week.last_day(self) -> DayNumber { @first_day + 6 }

@@ -5,8 +5,8 @@ test "a week runs from midnight UTC to midnight seven days later" {
   expect week_of("1969-12-31")?.span() == Span { start: -86_400, end: 518_400 }
 }
 
-test "every day of a week has a date" {
+test "a week ends on a day that has a date" {
   expect week_of("0000-01-01") is not none
-  expect week_of("9999-12-25") is not none
-  expect week_of("9999-12-26") is none
+  expect week_of("9999-12-24") is not none
+  expect week_of("9999-12-25") is none
 }
