@@ -38,7 +38,10 @@ fn totals_table(dates: [Date], satellites: [Satellite], minimum: Int) -> Text {
   var rows: List<List<Text>> = [header]
   for Satellite { name, coverage } in satellites {
     var row: List<Text> = [name]
-    for date in dates { row.push("{coverage.daily[date.day_number()]}") }
+    for day in coverage.week.first_day..=coverage.week.last_day() {
+      row.push("{coverage.daily[day]}")
+    }
+
     row.push("{coverage.total}")
     row.push("{coverage.passes.spans.size}")
     row.push("{coverage.short_passes(minimum).size}")
@@ -61,4 +64,9 @@ fn passes_table(satellites: [Satellite], minimum: Int) -> Text {
   unicode.format_table(rows, [:left, :left, :left, :right])
 }
 
-fn timestamp(second: Int) -> Text { "{Timestamp.of(Moment.from_seconds(second))}" }
+fn timestamp(second: Int) -> Text {
+  // A time outside the calendar would be printed as the nearest one in it.
+  require time.min_millis <= second * 1000 <= time.max_millis
+
+  "{Timestamp.of(Moment.from_seconds(second))}"
+}

@@ -1,0 +1,2 @@
+start,end
+1799312400,1799313000
