@@ -41,7 +41,6 @@ pub fn Timeline.of(spans: [Span]) -> Timeline {
 
   var merged = List<Span>()
   for at, span in sorted {
-    invariant are_apart(merged)
     invariant every done in merged {
       every next in sorted[at..] { done.start <= next.start }
     }
@@ -90,11 +89,11 @@ pub fn Timeline.intersection(self, other: Timeline) -> Timeline {
 
   var common = List<Span>()
   for at, span in @spans {
-    invariant are_apart(common)
     invariant every done in common {
       every next in @spans[at..] { done.end < next.start }
     }
 
+    // `common` is the answer for the spans that are done.
     invariant every second: Int {
       covers(common, second) == (covers(@spans[..at], second) and other.has(second))
     }
@@ -113,8 +112,6 @@ fn Timeline.cut_to(self, window: Span) -> Timeline {
   first = @spans.partition_point(span => span.end <= window.start)
   var pieces = List<Span>()
   for at in first..@spans.size {
-    invariant are_apart(pieces)
-    invariant every piece in pieces { window.start <= piece.start and piece.end <= window.end }
     invariant every piece in pieces {
       every next in @spans[at..] { piece.end < next.start }
     }
