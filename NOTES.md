@@ -18,3 +18,20 @@
 5. Each second counts on the day that it falls in, so a pass that crosses midnight is split between
    the two days.
 6. A pass is flagged if it's shorter than the minimum, and only then.
+
+## Other rules
+- Passes that touch, where one sets at the second that the next rises, merge into one.
+- An outage in the middle of a pass leaves two passes, and each is judged by its own length. Midnight
+  splits only the daily totals, and the pass stays whole.
+- A pass or an outage of no length is accepted and changes no total. One that ends before it starts is
+  refused, as is a blank satellite name. The first bad line stops the run, and no table is printed.
+- A time may be any 64-bit number, however far from the week. So a wrong `--week`, or a file in
+  milliseconds, isn't an error: its passes and outages just fall outside the week.
+- A satellite whose passes all come to nothing is listed with zeros.
+- Names are compared exactly, apart from white space at their ends, so `ISS` and `iss` are two
+  satellites. The tables list them in the order of their bytes.
+- A file needs its header even if it has no rows. Columns may be in any order and any case, and others
+  are ignored.
+- `--minimum` has no default, since only the station knows what it can use. 0 flags nothing.
+- An option that's given twice is refused.
+- The last week that can be asked for starts on 9999-12-24.
