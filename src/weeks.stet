@@ -11,7 +11,31 @@ pub type FirstDay = DayNumber where it <= 2_932_889
 pub data Week { first_day: FirstDay }
 
 // Returns the week that starts on this date, or none if it would end after the year 9999.
-pub fn Week.starting(date: Date) -> Week? { Week { first_day: try FirstDay.of(date.day_number()) } }
+pub fn Week.starting(date: Date) -> Week? {
+  claim (result is none) == (date.year == 9999 and date.month == 12 and date.day > 24)
+
+  // **A week begins at its date's midnight.**
+  claim if result is some(week) {
+    Moment.from_seconds(week.span().start) == date.start_of_day()
+  }
+
+  // **Nobody is billed for another week's dates.**
+  claim if result is some(week) {
+    every other: Date {
+      week.span().has(other.start_of_day().seconds()) == (0 <= time.days_between(date, other) < 7)
+    }
+  }
+
+  Week { first_day: try FirstDay.of(date.day_number()) }
+}
+
+// **Billing week after week loses no second, and counts none twice.**
+pub proof fn weeks_meet(date: Date, next_date: Date) {
+  require time.days_between(date, next_date) == 7
+  claim if Week.starting(date) is some(week) and Week.starting(next_date) is some(next) {
+    week.span().end == next.span().start
+  }
+}
 
 pub fn Week.last_day(self) -> DayNumber { @first_day + 6 }
 
