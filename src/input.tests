@@ -42,8 +42,106 @@ test "a time has to be a whole number that fits an Int" {
   expect read_outages("start,end\n0,{time}\n") fails csv.RecordError { column: "end", line: 2, .. }
 }
 
+test "a time may have a sign, spaces, or a point and zeros" {
+  time = each("50", "+50", "050", " 50\t", "\"50\"", "50.0", "50.000")
+  expect read_outages("start,end\n-7.0,{time}\n") == [Span { start: -7, end: 50 }]
+}
+
+test "a time isn't rounded or guessed at" {
+  time = each("50.", "50.01", "50.0.0", ".0", "1.79931E+09", "0x50", "5_0", "5 0", "\"1,050\"")
+  expect read_outages("start,end\n0,{time}\n") fails csv.RecordError { column: "end", line: 2, .. }
+}
+
+test "a second column of the same name is refused, since either could be meant" {
+  expect read_outages("start,end, Start\n1,9,5\n") fails csv.ParseError {
+    kind: :duplicate_column,
+    ..,
+  }
+}
+
 test "any span reads back" (span: Span) {
   expect read_outages("start,end\n{span.start},{span.end}\n") == [span]
   expect read_passes("satellite,rise,set\na,{span.start},{span.end}\n")
     == [Pass { satellite: "a", span }]
+}
+
+// The ways that two files with the same rows can differ.
+data Layout {
+  first_column: u8,
+  is_reversed: Bool,
+  is_quoted: Bool,
+  has_bom: Bool,
+  has_crlf: Bool,
+  has_blank_lines: Bool,
+  has_last_break: Bool,
+}
+
+// Text for a cell, with what CSV has to quote and what another format would take as a comment.
+table Words   | text: Str {
+  plain       | "NOAA 19"
+  comma       | "Aqua, EOS"
+  quote       | `the "big" dish`
+  comment     | "# 5"
+  two_lines   | "storm,\nwind"
+  heading     | "start"
+  other_bytes | "Ñusat"
+}
+
+fn Layout.line(self, cells: [Text]) -> Text {
+  first = Int(@first_column) % cells.size
+  var ordered = List.filled_by(cells.size, at => cells[(first + at) % cells.size])
+  if @is_reversed { ordered.reverse() }
+  for edit text in ordered {
+    if @is_quoted or text.bytes.any(byte => byte is ',' | '"' | '\n') {
+      text = "\"{text.replace("\"", "\"\"")}\""
+    }
+  }
+
+  ordered.join(",")
+}
+
+fn Layout.file(self, header: List<Text>, rows: [List<Text>]) -> Text {
+  line_break = if @has_crlf { "\r\n" } else { "\n" }
+  var file = @line(header)
+  for row in rows {
+    if @has_blank_lines { file.add(line_break) }
+    file.add("{line_break}{@line(row)}")
+  }
+
+  if @has_last_break { file.add(line_break) }
+  if @has_bom { "\u{feff}{file}" } else { file }
+}
+
+test "every row of a file reads back, however it's laid out" (
+  layout: Layout,
+  rows: List<(Words, Span, Words)>,
+) {
+  cells = rows.map(((name, span, note)) => {
+    row: List<Text> = [name.text, "{span.start}", "{span.end}", note.text]
+    row
+  })
+
+  expect read_passes(layout.file(["satellite", "rise", "set", "note"], cells))
+    == rows.map(((name, span, _)) => Pass { satellite: name.text, span })
+  expect read_outages(layout.file(["cause", "Start", "END", "note"], cells))
+    == rows.map(((_, span, _)) => span)
+}
+
+fn refusal_of(outages: Str) -> Text? {
+  _ = read_outages(outages) catch e { return "{e}" }
+  none
+}
+
+test "a bad row is refused wherever it is, and not skipped" {
+  bad_row = each("5,4", "5,", ",", "5", "4,5,6", "#4,5", "start,end", " ")
+  at = each(0..=3)
+  var lines = List<Text>.filled(3, "1,2")
+  lines.insert(at, bad_row)
+  expect refusal_of("start,end\n{lines.join("\n")}\n")?.contains("line {at + 2}") == true
+}
+
+test "a refusal says what's wrong" {
+  expect refusal_of("start,end\n5,4") == "line 2: the outage ends before it starts"
+  expect refusal_of("start,end\n5,noon") == "end: must be a whole number, on line 2"
+  expect refusal_of("start,end\n ,4") == "start: is empty, but must be a whole number, on line 2"
 }
