@@ -32,6 +32,10 @@
   satellites. The tables list them in the order of their bytes.
 - A file needs its header even if it has no rows. Columns may be in any order and any case, and others
   are ignored.
+- A quoted cell may have several lines, unless two or more of its pieces between commas and line
+  breaks are whole numbers. It's then refused, since that's how two stray quotes swallow a row.
+- A time may be written with a sign, or with a point and zeros, as in `+50.0`. Nothing is rounded, so
+  `50.5` and `1.79931E+09` are refused.
 - `--minimum` has no default, since only the station knows what it can use. 0 flags nothing.
 - An option that's given twice is refused.
 - The last week that can be asked for starts on 9999-12-24.

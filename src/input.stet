@@ -4,8 +4,16 @@ import unicode
 import ./coverage { Pass }
 import ./spans { Span }
 
+const cell_ends = ascii_set(",\n")
+
 pub data BadLine { line: Int, problem: Problem }
-pub type Problem = no_column(Text) | no_satellite | sets_before_rise | ends_before_start
+
+pub type Problem =
+  | no_column(Text)
+  | no_satellite
+  | sets_before_rise
+  | ends_before_start
+  | row_in_quotes
 
 pub BadLine is Shown {
   fn text(self) -> Text {
@@ -14,6 +22,7 @@ pub BadLine is Shown {
       :no_satellite => "the satellite has no name"
       :sets_before_rise => "the pass sets before it rises"
       :ends_before_start => "the outage ends before it starts"
+      :row_in_quotes => "a quoted cell seems to hold a row, so look for a stray quote"
     }
 
     "line {@line}: {reason}"
@@ -31,6 +40,7 @@ pub fn read_passes(text: Str) -> List<Pass> {
     invariant is_after(reader, rows, passes.size)
     invariant every at, pass in passes { is_pass(rows[0], rows[at + 1], pass) }
 
+    check_quotes(reader.row, reader.line)
     rise = read_time(reader, "rise")
     set = read_time(reader, "set")
     satellite = unicode.trim(cell(reader, "satellite"))
@@ -57,6 +67,7 @@ pub fn read_outages(text: Str) -> List<Span> {
     invariant is_after(reader, rows, outages.size)
     invariant every at, outage in outages { is_outage(rows[0], rows[at + 1], outage) }
 
+    check_quotes(reader.row, reader.line)
     start = read_time(reader, "start")
     end = read_time(reader, "end")
     if end < start {
@@ -78,6 +89,7 @@ fn open(text: Str, columns: [Str]) -> csv.Reader {
 
   var reader = csv.named_reader(text, ',')
   proof csv.table_splits_at_first_record(reader.names, csv.without_bom(text, true), ',')
+  check_quotes(reader.names, reader.line)
   reader.rename_columns(name => name.trim().lower_ascii())
   for name in columns {
     if not reader.names.has(name) {
@@ -87,6 +99,17 @@ fn open(text: Str, columns: [Str]) -> csv.Reader {
 
   prove reader.names.has(columns[0])
   reader
+}
+
+// Two stray quotes, such as ditto marks, make one valid cell of the lines between them, and a row
+// would be lost in it. Such a cell has a line break and that row's two times.
+fn check_quotes(cells: [Text], line: Int) {
+  for text in cells {
+    if text.has('\n')
+        and text.split_in(cell_ends).count(part => parse_time(part) is not none) >= 2 {
+      fail BadLine { line, problem: :row_in_quotes }
+    }
+  }
 }
 
 fn cell(reader: csv.Reader, column: Str) -> Str {

@@ -145,3 +145,29 @@ test "a refusal says what's wrong" {
   expect refusal_of("start,end\n5,noon") == "end: must be a whole number, on line 2"
   expect refusal_of("start,end\n ,4") == "start: is empty, but must be a whole number, on line 2"
 }
+
+// Each of these is valid CSV, in which one cell holds all that's between the two quotes.
+test "stray quotes can't swallow an outage" {
+  (text, line) = each(
+    ("start,end,note\n1,2,storm\n3,4,\"\n5,6,\"\n", 3),
+    ("note,start,end\r\n\",1,2\r\n\",3,4\r\n", 2),
+    ("start,note,end\n1,\"storm,2\n3,dish 12\",4\n", 2),
+    ("start,end,note\n1,2,\"storm\n3.0, 4.0,wind\n5,6,over\"\n", 2),
+    ("start,end,\"note\n1,2,dish 12\"\n", 1),
+  )
+
+  expect refusal_of(text)
+    == "line {line}: a quoted cell seems to hold a row, so look for a stray quote"
+}
+
+test "stray quotes can't swallow a pass" {
+  expect read_passes("satellite,rise,set\nISS,1,2\n\",3,4\n\",5,6\n") fails BadLine {
+    line: 3,
+    problem: :row_in_quotes,
+  }
+}
+
+test "a note may have several lines, or several numbers" {
+  note = each("storm, wind,\nand 2 or 3 hours of hail", "dishes 1, 2, 3", "ticket\n4711")
+  expect read_outages("start,end,note\n1,2,\"{note}\"\n") == [Span { start: 1, end: 2 }]
+}
