@@ -2,7 +2,8 @@
 import time { Date, Timestamp }
 import unicode { Align }
 import ./coverage { Coverage, is_short }
-import ./weeks { Week }
+import ./spans { Span }
+import ./weeks { Week, day_span }
 
 const weekday_names: [Str; 7] = ["Mon", "Tue", "Wed", "Thu", "Fri", "Sat", "Sun"]
 
@@ -10,63 +11,156 @@ type Satellite { name: Str, coverage: read Coverage }
 
 // Satellites are listed by name, and passes of under `minimum` seconds are flagged.
 pub fn render(week: Week, coverages: Map<Text, Coverage>, minimum: Int) -> Text {
-  var satellites = List<Satellite>()
-  for name, coverage in coverages { satellites.push(Satellite { name, coverage }) }
-  satellites.sort_by(satellite => satellite.name)
+  // The days are headed by `week`, and filled by each coverage's own.
+  proved require every _, coverage in coverages { coverage.week == week }
+
+  satellites = by_name(coverages)
+  totals = totals_table(week, satellites, minimum)
+  var alignments = List.filled(totals[0].size, Align.right)
+  alignments[0] = :left
 
   first = Date.from_day_number(week.first_day)
   last = Date.from_day_number(week.last_day())
   """
     Visible seconds, {first} to {last} (UTC)
-    {totals_table(first.through(last), satellites, minimum)}
+    {unicode.format_table(totals, alignments)}
     Merged passes (SHORT is under {minimum.with_noun("second", "seconds")})
-    {passes_table(satellites, minimum)}
+    {unicode.format_table(passes_table(satellites, minimum), [:left, :left, :left, :right])}
     """
 }
 
-fn totals_table(dates: [Date], satellites: [Satellite], minimum: Int) -> Text {
+fn by_name(coverages: Map<Text, Coverage>) -> List<Satellite> {
+  // **Each satellite is listed once, with its own coverage.**
+  claim result.size == coverages.size
+  claim every name, _ in coverages {
+    any satellite in result { satellite.name == name }
+  }
+
+  claim every satellite in result {
+    coverages.has(satellite.name) and identical(coverages[satellite.name], satellite.coverage)
+  }
+
+  var satellites = List<Satellite>()
+  for name, coverage in coverages { satellites.push(Satellite { name, coverage }) }
+  satellites.sort_by(satellite => satellite.name)
+  satellites
+}
+
+fn totals_table(week: Week, satellites: [Satellite], minimum: Int) -> List<List<Text>> {
+  proved require every satellite in satellites { satellite.coverage.week == week }
+
+  // **The numbers that an operator bills from are the seconds that count.**
+  claim result.size == 1 + satellites.size and result[0] == totals_header(week)
+  claim every at, satellite in satellites {
+    is_totals_row(result[1 + at], week, satellite, minimum)
+  }
+
+  var rows: List<List<Text>> = [totals_header(week)]
+  for at, satellite in satellites {
+    invariant rows.size == 1 + at and rows[0] == totals_header(week)
+    invariant every done in 0..at {
+      is_totals_row(rows[1 + done], week, satellites[done], minimum)
+    }
+
+    rows.push(totals_row(satellite, minimum))
+  }
+
+  rows
+}
+
+fn totals_header(week: Week) -> List<Text> {
   var header: List<Text> = ["satellite"]
-  for date in dates {
+  for day in week.first_day..=week.last_day() {
+    date = Date.from_day_number(day)
     header.push("{weekday_names[date.weekday() - 1]} {date.day.zero_pad(2)}")
   }
 
   header.append(["total", "passes", "short"])
-
-  var alignments = List.filled(header.size, Align.right)
-  alignments[0] = :left
-
-  var rows: List<List<Text>> = [header]
-  for Satellite { name, coverage } in satellites {
-    var row: List<Text> = [name]
-    for day in coverage.week.first_day..=coverage.week.last_day() {
-      row.push("{coverage.daily[day]}")
-    }
-
-    row.push("{coverage.total}")
-    row.push("{coverage.passes.spans.size}")
-    row.push("{coverage.short_passes(minimum).size}")
-    rows.push(row)
-  }
-
-  unicode.format_table(rows, alignments)
+  header
 }
 
-fn passes_table(satellites: [Satellite], minimum: Int) -> Text {
-  var rows: List<List<Text>> = [["satellite", "from", "to", "seconds"]]
-  for Satellite { name, coverage } in satellites {
-    for pass in coverage.passes.spans {
-      var row: List<Text> = [name, timestamp(pass.start), timestamp(pass.end), "{pass.seconds()}"]
-      if is_short(pass, minimum) { row.push("SHORT") }
-      rows.push(row)
+fn totals_row(satellite: Satellite, minimum: Int) -> List<Text> {
+  claim is_totals_row(result, satellite.coverage.week, satellite, minimum)
+
+  coverage = satellite.coverage
+  var row: List<Text> = [satellite.name]
+  for day in 0..7 {
+    invariant row.size == 1 + day and row[0] == satellite.name
+    invariant every done in 0..day {
+      shows(row[1 + done], coverage.passes.count_in(day_span(coverage.week.first_day + done)))
     }
+
+    row.push("{coverage.daily[coverage.week.first_day + day]}")
   }
 
-  unicode.format_table(rows, [:left, :left, :left, :right])
+  row.push("{coverage.total}")
+  row.push("{coverage.passes.spans.size}")
+  row.push("{coverage.short_passes(minimum).size}")
+  row
+}
+
+fn passes_table(satellites: [Satellite], minimum: Int) -> List<List<Text>> {
+  // **Each merged pass has one row, under its own satellite's name.**
+  claim result.size > 0
+    and result[1..] == satellites.flat_map(satellite => {
+      satellite.coverage.passes.spans.map(pass => pass_row(satellite.name, pass, minimum))
+    })
+
+  var rows: List<List<Text>> = [["satellite", "from", "to", "seconds"]]
+  for Satellite { name, coverage } in satellites {
+    rows.append(coverage.passes.spans.map(pass => pass_row(name, pass, minimum)))
+  }
+
+  rows
+}
+
+fn pass_row(name: Str, pass: Span, minimum: Int) -> List<Text> {
+  require is_in_calendar(pass.start), is_in_calendar(pass.end)
+  claim result.size == if pass.end - pass.start < minimum { 5 } else { 4 }
+  claim result[0] == name and shows(result[3], pass.end - pass.start)
+  claim shows_time(result[1], pass.start) and shows_time(result[2], pass.end)
+  claim result.size == 4 or result[4] == "SHORT"
+
+  var row: List<Text> = [name, timestamp(pass.start), timestamp(pass.end), "{pass.seconds()}"]
+  if is_short(pass, minimum) { row.push("SHORT") }
+  row
+}
+
+fn is_in_calendar(second: Int) -> Bool {
+  time.min_millis / 1000 <= second <= time.max_millis / 1000
 }
 
 fn timestamp(second: Int) -> Text {
   // A time outside the calendar would be printed as the nearest one in it.
-  require time.min_millis <= second * 1000 <= time.max_millis
+  require is_in_calendar(second)
+  claim shows_time(result, second)
 
-  "{Timestamp.of(Moment.from_seconds(second))}"
+  stamp = Timestamp.of(Moment.from_seconds(second))
+  text = "{stamp}"
+  prove Timestamp.parse(text) == stamp
+  text
+}
+
+// ## What the cells say, for the claims
+
+// Whether the cell reads as this number.
+spec fn shows(cell: Str, number: Int) -> Bool { parsed_int(cell) == number }
+
+// Whether the cell reads as this Unix second.
+spec fn shows_time(cell: Str, second: Int) -> Bool {
+  time.parsed_timestamp(cell) is some((seconds, nanos, _)) and seconds == second and nanos == 0
+}
+
+// Whether the row has the satellite's name, the seconds that count on each of the week's days and
+// in all of it, and how many passes and short passes there are.
+spec fn is_totals_row(row: [Text], week: Week, satellite: Satellite, minimum: Int) -> Bool {
+  passes = satellite.coverage.passes
+  row.size == 11
+    and row[0] == satellite.name
+    and (every day in 0..7 {
+      shows(row[1 + day], passes.count_in(day_span(week.first_day + day)))
+    })
+    and shows(row[8], passes.count_in(week.span()))
+    and shows(row[9], passes.spans.size)
+    and shows(row[10], passes.spans.count(pass => pass.end - pass.start < minimum))
 }
