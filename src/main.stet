@@ -31,20 +31,50 @@ Options is cli.Cli {
 type BadInput { message: Text }
 
 fn read_text(file: cli.File) -> Text {
+  claim if succeeds {
+    any io.read_text(path, _) returned text { path == file.path() and text == result }
+  }
+
   io.read_text(file.path()) catch e { fail BadInput { message: "{e.unquoted()}" } }
 }
 
 fn load_passes(file: cli.File) -> List<coverage.Pass> {
+  claim if succeeds {
+    any read_text(from) returned text { from == file and input.lists_passes(text, result) }
+  }
+
   text = read_text(file)
   input.read_passes(text) catch e { fail BadInput { message: "{file.text()}: {e}" } }
 }
 
 fn load_outages(file: cli.File) -> List<Span> {
+  claim if succeeds {
+    any read_text(from) returned text { from == file and input.lists_outages(text, result) }
+  }
+
   text = read_text(file)
   input.read_outages(text) catch e { fail BadInput { message: "{file.text()}: {e}" } }
 }
 
 fn run(options: Options) -> Text {
+  // **What's tallied is what was asked for.** So a file of outages that can't be read is never
+  // taken for a week with none.
+  claim before coverage.tally(week, passes, outages) {
+    Week.starting(options.week) == week
+      and (any load_passes(from) returned loaded { from == options.passes and loaded == passes })
+      and if options.outages is some(file) {
+        any load_outages(from) returned loaded { from == file and loaded == outages }
+      } else {
+        outages.is_empty()
+      }
+  }
+
+  claim if succeeds {
+    any coverage.tally(week, _, _) returned coverages {
+      result == report.render(week, coverages, options.minimum)
+    }
+  }
+
   week = Week.starting(options.week)
     else fail BadInput { message: "--week has to end within the year 9999" }
   passes = load_passes(options.passes)
@@ -53,6 +83,15 @@ fn run(options: Options) -> Text {
 }
 
 fn main() -> u8 {
+  claim before run(given) {
+    any cli.read<Options>(_, _, _, _, _) returned parsed { parsed == given }
+  }
+
+  // **Once the options are read, 0 means that the tables were printed whole.**
+  claim result != 0
+    or cli.read<Options> failed
+    or any run(_) returned tables { io.printed() == tables.bytes }
+
   // A second --outages is refused, since letting it replace the first would count time that's down.
   options = cli.read<Options>("tally", reject_repeats: true) catch e { return cli.report(e) }
   tables = run(options) catch e {

@@ -58,6 +58,20 @@ test "a file that can't be used is named, and no table is printed" with scenario
   })
 }
 
+test "outages that can't all be read aren't taken for fewer" with scenarios {
+  with_tool(() => {
+    write_file("empty", "")
+    write_file("cut", example_outages + "1799400000,17994".bytes)
+    write_file("latin1", concat(["start,end,note\n1,2,caf", [0xe9], "\n"]))
+    expect run_command("passes {this_week} --outages empty")
+      == refusal("empty: line 1: the header has no column called start")
+    expect run_command("passes {this_week} --outages cut")
+      == refusal("cut: line 3: the outage ends before it starts")
+    expect run_command("passes {this_week} --outages latin1")
+      == refusal("latin1: it isn't UTF-8 text")
+  })
+}
+
 test "a wrong option is refused" with scenarios {
   with_tool(() => {
     expect run_command("passes --week 2027-01-04 --minimum -1")
