@@ -1,5 +1,6 @@
 // These tests run the real main on a simulated machine.
 import server/scenarios { CommandResult, run_command, write_file }
+import ./model { Day, Row }
 
 const example_passes: [u8] = embed "../example/passes.csv"
 const example_outages: [u8] = embed "../example/outages.csv"
@@ -43,6 +44,23 @@ test "a week needn't have outages" with scenarios {
   with_tool(() => {
     expect run_command("passes {this_week}").stdout.lines()[3].words().list()
       == ["NOAA", "19", "900", "0", "0", "845", "0", "0", "0", "1745", "2", "0"]
+  })
+}
+
+test "a pass over a leap day's midnights is billed to each date" with scenarios {
+  tables = """
+    Visible seconds, 2028-02-26 to 2028-03-03 (UTC)
+    satellite  Sat 26  Sun 27  Mon 28  Tue 29  Wed 01  Thu 02  Fri 03  total  passes  short
+    ISS             0       0     100   86400      50       0       0  86550       1      0
+
+    Merged passes (SHORT is under 60 seconds)
+    satellite  from                  to                    seconds
+    ISS        2028-02-28T23:58:20Z  2028-03-01T00:00:50Z    86550
+
+    """
+  with_tool(() => {
+    write_file("leap", "satellite,rise,set\nISS,1835395100,1835481650\n")
+    expect run_command("leap --week 2028-02-26 --minimum 60") == CommandResult { stdout: tables }
   })
 }
 
@@ -95,6 +113,92 @@ test "a damaged file gives tables or a message, and never both" (position: u16, 
       expect ran.exit_code == 0 and ran.stdout.starts_with("Visible seconds")
     } else {
       expect ran.exit_code == 2 and ran.stdout.is_empty()
+    }
+  })
+}
+
+const day = 86_400
+
+// Runs the command on rows whose times are seconds from the start of the week.
+fn expect_model_tables(first: Day, passes: [Row], outages: [Row], minimum: Int) {
+  midnight = first.midnight()
+  for (file, header, rows) in [
+    ("passes", "satellite,rise,set", passes),
+    ("outages", "note,start,end", outages),
+  ] {
+    lines = rows.map(row => "{row.satellite},{midnight + row.start},{midnight + row.end}\n")
+    write_file(file, "{header}\n{lines.join("")}")
+  }
+
+  ran = run_command("passes --outages outages --week {first.text()} --minimum {minimum}")
+  expect ran.exit_code == 0 and ran.stderr.is_empty()
+  expect ran.stdout.lines().map(line => line.words().list().join(" "))
+    == model.tables(first, passes, outages, minimum)
+}
+
+// 1900 and 2100 have no leap day, though 0 and 2000 do. Times are negative before 1970, and pass
+// 32 bits in 2038.
+test "the tables match the model wherever a month or a year ends in the week" with scenarios {
+  (year, month) = each(
+    (0, 2),
+    (1900, 2),
+    (1969, 12),
+    (2000, 2),
+    (2026, 12),
+    (2027, 2),
+    (2027, 4),
+    (2028, 2),
+    (2038, 1),
+    (2100, 2),
+    (9998, 12),
+  )
+
+  // The pass over each midnight has its own length, so no two days can be swapped unnoticed.
+  var passes = List.filled_by(8, n => Row {
+    satellite: "ISS",
+    start: n * day - 50,
+    end: n * day + 10 * (n + 1),
+  })
+
+  passes.push(Row { satellite: "GOES", start: -day, end: 8 * day })
+  outages = [Row { satellite: "", start: 3 * day - 5, end: 3 * day + 7 }]
+  with_tool(() => {
+    for days_left in 0..=7 {
+      first = Day { year, month, day: model.month_length(year, month) - days_left }
+      expect_model_tables(first, passes, outages, 100)
+    }
+  })
+}
+
+// A time from the day before the week to the day after it. Generated offsets are often small, so
+// that spans touch each other and the midnights.
+data Time { midnight: Midnight, offset: Offset }
+type Midnight = Int where -1 <= it <= 8
+type Offset = Int where -43_200 <= it <= 43_200
+type Satellite = terra | aqua | suomi
+
+fn row_between(satellite: Str, a: Time, b: Time) -> Row {
+  times = [a, b].map(at => at.midnight * day + at.offset)
+  Row { satellite, start: min(times[0], times[1]), end: max(times[0], times[1]) }
+}
+
+test "the tables match the model in any week" (
+  date: time.Date,
+  rows: List<(Satellite, Time, Time)>,
+  stops: List<(Time, Offset)>,
+  minimum: Minimum,
+) with scenarios {
+  first = Day { year: date.year, month: date.month, day: date.day }
+  passes = rows.map(((name, a, b)) => row_between(name.name, a, b))
+
+  // Outages that ran for days would seldom leave a pass to check.
+  outages = stops.map(((a, offset)) => row_between("", a, Time { ..a, offset }))
+  with_tool(() => {
+    if first.text() <= "9999-12-24" {
+      expect_model_tables(first, passes, outages, minimum)
+    } else {
+      expect run_command("passes --week {first.text()} --minimum {minimum}")
+        == refusal("--week has to end within the year 9999")
     }
   })
 }

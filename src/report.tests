@@ -35,3 +35,8 @@ test "the first and last weeks of the calendar are printed" {
   expect report_of(Week { first_day: 2_932_889 }, always_up, 1)
     .ends_with("9999-12-24T00:00:00Z  9999-12-31T00:00:00Z   604800\n")
 }
+
+test "thousands are marked in the heading, and never in a cell" {
+  report = report_of(Week { first_day: 0 }, [("a", 0, 1500)], 1000)
+  expect report.contains("(SHORT is under 1,000 seconds)") and report.ends_with("  1500\n")
+}

@@ -1,0 +1,105 @@
+// A slow, plain version of the command, for main.tests to compare its tables with. It shares no
+// code with the program, and has its own calendar in place of std's.
+
+const day = 86_400
+
+pub data Day { year: Int, month: Int, day: Int }
+
+// A row of either file. An outage's satellite is ignored.
+pub data Row { satellite: Text, start: Int, end: Int }
+
+pub fn month_length(year: Int, month: Int) -> Int {
+  is_leap = year % 4 == 0 and (year % 100 != 0 or year % 400 == 0)
+  [31, if is_leap { 29 } else { 28 }, 31, 30, 31, 30, 31, 31, 30, 31, 30, 31][month - 1]
+}
+
+fn year_length(year: Int) -> Int { 337 + month_length(year, 2) }
+
+pub fn Day.text(self) -> Text {
+  "{@year.zero_pad(4)}-{@month.zero_pad(2)}-{@day.zero_pad(2)}"
+}
+
+pub fn Day.midnight(self) -> Int {
+  var days = @day - 1
+  for month in 1..@month { days += month_length(@year, month) }
+  for year in 1970..@year { days += year_length(year) }
+  for year in @year..1970 { days -= year_length(year) }
+  days * day
+}
+
+fn Day.plus(self, days: Int) -> Day {
+  var date = Day { ..self, day: @day + days }
+  length = month_length(@year, @month)
+  if date.day > length {
+    date = Day { ..date, month: date.month + 1, day: date.day - length }
+  }
+
+  if date.month > 12 { date = Day { ..date, year: date.year + 1, month: 1 } }
+  date
+}
+
+// 1970-01-01 was a Thursday.
+fn Day.heading(self) -> Text {
+  weekday = ["Thu", "Fri", "Sat", "Sun", "Mon", "Tue", "Wed"][(@midnight() / day).floor_mod(7)]
+  "{weekday} {@day.zero_pad(2)}"
+}
+
+fn timestamp(first: Day, second_of_week: Int) -> Text {
+  second = second_of_week % day
+  clock = [second / 3600, second / 60 % 60, second % 60].map(part => part.zero_pad(2))
+  "{first.plus(second_of_week / day).text()}T{clock.join(":")}Z"
+}
+
+// Returns the lines of the tables, with one space between cells. The rows' times are seconds from
+// the start of the week.
+pub fn tables(first: Day, passes: [Row], outages: [Row], minimum: Int) -> List<Text> {
+  // Nothing changes between two of these times, so each stretch is judged by its first second.
+  var times = List.filled_by(8, days => days * day)
+  for row in passes + outages { times.extend([row.start, row.end]) }
+  cuts = Set.of(times).keys().filter(time => 0 <= time <= 7 * day).sorted()
+
+  var totals = List<Text>(), listed = List<Text>()
+  for name in Set.of(passes.map(pass => pass.satellite)).keys().sorted() {
+    var daily = List.filled(7, 0), merged = List<(Int, Int)>()
+    for at in 1..cuts.size {
+      (from, to) = (cuts[at - 1], cuts[at])
+      is_up = passes.any(pass => pass.satellite == name and pass.start <= from < pass.end)
+      if not is_up or outages.any(outage => outage.start <= from < outage.end) { continue }
+      daily[from / day] += to - from
+      if merged.last()?.1 == from {
+        merged[merged.size - 1].1 = to
+      } else {
+        merged.push((from, to))
+      }
+    }
+
+    var short = 0
+    for (from, to) in merged {
+      var line = "{name} {timestamp(first, from)} {timestamp(first, to)} {to - from}"
+      if to - from < minimum {
+        line.add(" SHORT")
+        short += 1
+      }
+
+      listed.push(line)
+    }
+
+    totals.push("{name} {daily.map(n => "{n}").join(" ")} {daily.sum()} {merged.size} {short}")
+  }
+
+  headings = List.filled_by(7, days => first.plus(days).heading())
+  var lines: List<Text> = [
+    "Visible seconds, {first.text()} to {first.plus(6).text()} (UTC)",
+    "satellite {headings.join(" ")} total passes short",
+  ]
+
+  lines.append(totals)
+  lines.append([
+    "",
+    "Merged passes (SHORT is under {minimum.with_commas()} second{if minimum == 1 { "" } else { "s" }})",
+    "satellite from to seconds",
+  ])
+
+  lines.append(listed)
+  lines
+}
