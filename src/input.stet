@@ -65,6 +65,8 @@ pub fn read_outages(text: Str) -> List<Span> {
   var outages = List<Span>(), reader = open(text, ["start", "end"])
   while reader.next() {
     invariant is_after(reader, rows, outages.size)
+
+    // The outages so far are the rows so far.
     invariant every at, outage in outages { is_outage(rows[0], rows[at + 1], outage) }
 
     check_quotes(reader.row, reader.line)

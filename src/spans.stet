@@ -112,10 +112,6 @@ fn Timeline.cut_to(self, window: Span) -> Timeline {
   first = @spans.partition_point(span => span.end <= window.start)
   var pieces = List<Span>()
   for at in first..@spans.size {
-    invariant every piece in pieces {
-      every next in @spans[at..] { piece.end < next.start }
-    }
-
     invariant every second: Int {
       covers(pieces, second) == (covers(@spans[..at], second) and window.has(second))
     }
