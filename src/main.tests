@@ -64,6 +64,15 @@ test "a pass over a leap day's midnights is billed to each date" with scenarios 
   })
 }
 
+test "names are compared exactly but for their ends, and listed by their bytes" with scenarios {
+  with_tool(() => {
+    write_file("names", "satellite,rise,set\niss,0,1\n ISS\u{a0},0,20\nZ,0,3\nISS,10,40\n")
+    rows = run_command("names --week 1970-01-01 --minimum 0").stdout.lines()[2..6]
+    expect rows.map(row => row.words().list().first_items(2).join(" "))
+      == ["ISS 40", "Z 3", "iss 1", ""]
+  })
+}
+
 test "a file that can't be used is named, and no table is printed" with scenarios {
   with_tool(() => {
     write_file("backward", "satellite,rise,set\na,5,4\n")
@@ -94,6 +103,9 @@ test "a wrong option is refused" with scenarios {
   with_tool(() => {
     expect run_command("passes --week 2027-01-04 --minimum -1")
       == refusal("--minimum: can't be negative (see --help)")
+    expect run_command("passes --week 2027-01-04") == refusal("--minimum is needed (see --help)")
+    expect run_command("passes --week 2027-02-29 --minimum 1")
+      == refusal("--week must be a date, such as 2026-01-02 (see --help)")
     expect run_command("passes --week 9999-12-25 --minimum 1")
       == refusal("--week has to end within the year 9999")
     expect run_command("passes {this_week} --outages outages --outages outages")
