@@ -8,6 +8,10 @@
 - **Do short passes count in the totals?** They do: the spec only asks to flag them.
 - **Do two satellites that are in view at once both count?** They do, though one antenna can't serve
   both. So there's no total over all satellites, which would look like antenna time and not be.
+- **Are two names that only look alike one satellite?** They're two, so `ISS` with an invisible mark
+  pasted into it gets a second row that also reads `ISS`, and seconds that both have are in both rows.
+- **Should a cell be allowed several lines at all?** It is, since spreadsheets export such notes,
+  unless it seems to hold a row (see below). Refusing them all would be simpler, and stricter.
 
 ## Rules that must always hold
 1. A satellite's pass durations add up exactly to its weekly total, and so do its daily totals.
@@ -18,6 +22,9 @@
 5. Each second counts on the day that it falls in, so a pass that crosses midnight is split between
    the two days.
 6. A pass is flagged if it's shorter than the minimum, and only then.
+7. A week begins at its date's midnight, and ends at the second that the next week begins.
+8. Each row of a file becomes exactly one pass or outage, or else the whole file is refused.
+9. The printed tables say what the library counted, under the right satellite and the right date.
 
 ## Other rules
 - Passes that touch, where one sets at the second that the next rises, merge into one.

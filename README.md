@@ -63,9 +63,33 @@ For any passes and outages, in any order, the library's answer keeps these rules
 - A day's total is the number of those seconds that fall on that day, so midnight loses none.
 - The short passes are exactly the merged ones that are under the minimum.
 
+Around that answer:
+- **The week.** It begins at its date's midnight UTC, lasts seven days, and ends at the second that
+  the next week begins. Only a date after 9999-12-24 has no week.
+- **The files.** If a file is accepted, each row below its header becomes exactly one pass or outage,
+  with the times and the name that are in that row's columns.
+- **The tables' cells.** The totals have one row for each satellite, whose numbers are the seconds
+  that count on each day and in the week, and its counts of passes and short passes. The other table
+  has one row for each merged pass, with its satellite, its times and its length, and with SHORT
+  exactly if it's under the minimum.
+- **The command.** It tallies the week and the files that its options name, so a file of outages that
+  can't be read is never taken for none. If it exits with 0, other than for `--help`, it has printed
+  the whole report, and nothing else.
+
 No sum in this project's code can overflow, and no index can be out of range.
 
+The proofs rely on Stet's libraries for the calendar, for what a CSV row is, and for how a number or
+a time is written. They can't know that a file is complete, or that its times are in seconds.
+
 ## What's only tested
-Reading the options and the CSV, finding the week from its date, and printing the tables. One test
-runs the built command on 710,000 passes, checks that all of its printed numbers add up, and compares
-100 satellites with a model that marks each second of the week.
+- That a good file is accepted, and what a bad one is refused with. Generated files of many rows are
+  read back, in any order of columns, quoting and line endings.
+- That a row which two stray quotes have swallowed is noticed. To the proof it's part of a cell.
+- Reading the options from the command line.
+- The step from the cells to the printed text, in `render`: handing each table the satellites and the
+  minimum, the headings and their dates, the order of the satellites, and the columns. The command's
+  output is compared with a model that has its own calendar, on generated weeks, and with the end of
+  a month, a leap day or a new year on each day of the week.
+- A large week. test/large.py runs the built command on 710,000 passes, checks that all of its printed
+  numbers add up, and compares 100 satellites with a model that marks each second of the week.
+- Both examples on this page, which test/readme.py runs as they're written.
