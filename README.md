@@ -74,9 +74,10 @@ Around that answer:
   exactly if it's under the minimum.
 - **The command.** It tallies the week and the files that its options name, so a file of outages that
   can't be read is never taken for none. If it exits with 0, other than for `--help`, it has printed
-  the whole report, and nothing else.
+  the whole report.
 
-No sum in this project's code can overflow, and no index can be out of range.
+No sum in this project's code can overflow, and no index can be out of range. That an accepted row has
+a cell for each column is checked at run time.
 
 The proofs rely on Stet's libraries for the calendar, for what a CSV row is, and for how a number or
 a time is written. They can't know that a file is complete, or that its times are in seconds.
