@@ -59,6 +59,12 @@ test "a second column of the same name is refused, since either could be meant" 
   }
 }
 
+test "columns that aren't read may share a name" {
+  expect read_passes("satellite,rise,azimuth,set,azimuth\nISS,10,45,20,200\n")
+    == [pass_of("ISS", 10, 20)]
+  expect read_outages("start,by,end,By\n1,Ann,9,Bob\n") == [Span { start: 1, end: 9 }]
+}
+
 test "any span reads back" (span: Span) {
   expect read_outages("start,end\n{span.start},{span.end}\n") == [span]
   expect read_passes("satellite,rise,set\na,{span.start},{span.end}\n")
