@@ -133,6 +133,34 @@ test "every row of a file reads back, however it's laid out" (
     == rows.map(((_, span, _)) => span)
 }
 
+// Headings that neither file is read by. Some are alike, and some are near one that is read.
+table Heading | text: Str {
+  note        | "note"
+  capital     | " Note"
+  empty       | ""
+  blank       | " "
+  longer      | "rise azimuth"
+  shorter     | "sat"
+}
+
+test "other columns change nothing, whatever they're called and wherever they are" (
+  layout: Layout,
+  span: Span,
+  others: List<(u8, Heading, Words)>,
+) {
+  var header: List<Text> = ["satellite", "rise", "set", "start", "end"]
+  var row: List<Text> = ["ISS", "{span.start}", "{span.end}", "{span.start}", "{span.end}"]
+  for (position, heading, words) in others {
+    at = Int(position) % (header.size + 1)
+    header.insert(at, heading.text)
+    row.insert(at, words.text)
+  }
+
+  file = layout.file(header, [row])
+  expect read_passes(file) == [Pass { satellite: "ISS", span }]
+  expect read_outages(file) == [span]
+}
+
 fn refusal_of(outages: Str) -> Text? {
   _ = read_outages(outages) catch e { return "{e}" }
   none
