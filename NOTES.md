@@ -38,7 +38,7 @@
 - Names are compared exactly, apart from white space at their ends, so `ISS` and `iss` are two
   satellites. The tables list them in the order of their bytes.
 - A file needs its header even if it has no rows. Columns may be in any order and any case, and others
-  are ignored.
+  are ignored, even if they share a name. Two with the name of a column that's read are refused.
 - A quoted cell may have several lines, unless two or more of its pieces between commas and line
   breaks are whole numbers. It's then refused, since that's how two stray quotes swallow a row.
 - A time may be written with a sign, or with a point and zeros, as in `+50.0`. Nothing is rounded, so

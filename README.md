@@ -76,8 +76,7 @@ Around that answer:
   can't be read is never taken for none. If it exits with 0, other than for `--help`, it has printed
   the whole report.
 
-No sum in this project's code can overflow, and no index can be out of range. That an accepted row has
-a cell for each column is checked at run time.
+No sum in this project's code can overflow, and no index can be out of range.
 
 The proofs rely on Stet's libraries for the calendar, for what a CSV row is, and for how a number or
 a time is written. They can't know that a file is complete, or that its times are in seconds.

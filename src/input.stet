@@ -6,6 +6,8 @@ import ./spans { Span }
 
 const cell_ends = ascii_set(",\n")
 
+type Column { name: Text, at: Size }
+
 pub data BadLine { line: Int, problem: Problem }
 
 pub type Problem =
@@ -35,15 +37,19 @@ pub fn read_passes(text: Str) -> List<Pass> {
   claim if succeeds { lists_passes(text, result) }
 
   spec rows = rows_of(text)
-  var passes = List<Pass>(), reader = open(text, ["satellite", "rise", "set"])
+  var passes = List<Pass>(), reader = open(text)
+  width = reader.row.size
+  satellite_column = find_column(reader, "satellite")
+  rise_column = find_column(reader, "rise")
+  set_column = find_column(reader, "set")
   while reader.next() {
     invariant is_after(reader, rows, passes.size)
     invariant every at, pass in passes { is_pass(rows[0], rows[at + 1], pass) }
 
-    check_quotes(reader.row, reader.line)
-    rise = read_time(reader, "rise")
-    set = read_time(reader, "set")
-    satellite = unicode.trim(cell(reader, "satellite"))
+    check_row(reader, width)
+    rise = read_time(reader, rise_column)
+    set = read_time(reader, set_column)
+    satellite = unicode.trim(reader.row[satellite_column.at])
     if satellite.is_empty() { fail BadLine { line: reader.line, problem: :no_satellite } }
     if set < rise {
       fail BadLine { line: reader.line, problem: :sets_before_rise }
@@ -62,16 +68,19 @@ pub fn read_outages(text: Str) -> List<Span> {
   claim if succeeds { lists_outages(text, result) }
 
   spec rows = rows_of(text)
-  var outages = List<Span>(), reader = open(text, ["start", "end"])
+  var outages = List<Span>(), reader = open(text)
+  width = reader.row.size
+  start_column = find_column(reader, "start")
+  end_column = find_column(reader, "end")
   while reader.next() {
     invariant is_after(reader, rows, outages.size)
 
     // The outages so far are the rows so far.
     invariant every at, outage in outages { is_outage(rows[0], rows[at + 1], outage) }
 
-    check_quotes(reader.row, reader.line)
-    start = read_time(reader, "start")
-    end = read_time(reader, "end")
+    check_row(reader, width)
+    start = read_time(reader, start_column)
+    end = read_time(reader, end_column)
     if end < start {
       fail BadLine { line: reader.line, problem: :ends_before_start }
     }
@@ -83,24 +92,46 @@ pub fn read_outages(text: Str) -> List<Span> {
   outages
 }
 
-// Checks the header even if no row follows it. Otherwise a file with one outage and no header would
-// be read as having no outages.
-fn open(text: Str, columns: [Str]) -> csv.Reader {
-  require not columns.is_empty()
-  claim if succeeds { is_after(result, rows_of(text), 0) }
-
-  var reader = csv.named_reader(text, ',')
-  proof csv.table_splits_at_first_record(reader.names, csv.without_bom(text, true), ',')
-  check_quotes(reader.names, reader.line)
-  reader.rename_columns(name => name.trim().lower_ascii())
-  for name in columns {
-    if not reader.names.has(name) {
-      fail BadLine { line: reader.line, problem: :no_column(name) }
-    }
+// Returns a reader whose row is the header, which has no cells if the file is empty.
+// `csv.named_reader` would refuse any heading that's repeated, even over columns that aren't read.
+fn open(text: Str) -> csv.Reader {
+  spec rows = rows_of(text)
+  claim if succeeds and result.row.size > 0 {
+    is_after(result, rows, 0)
+      and result.row.size == rows[0].size
+      and every at, heading in result.row { heading.bytes == rows[0][at] }
   }
 
-  prove reader.names.has(columns[0])
+  var reader = csv.reader(text, ',')
+  if reader.next() { check_quotes(reader.row, reader.line) }
   reader
+}
+
+// Finds a column in the header, which has to be the reader's row. A second column of that name is
+// refused, since either could be meant.
+fn find_column(reader: csv.Reader, name: Str) -> Column {
+  claim if succeeds {
+    result.at < reader.row.size and is_called(reader.row[result.at], name)
+  }
+
+  headings = reader.row.map(heading => heading.trim().lower_ascii())
+  at = headings.find_where(heading => heading == name)
+    else fail BadLine { line: reader.line, problem: :no_column(name) }
+  if headings[at + 1..].has(name) {
+    fail csv.ParseError { line: reader.line, kind: :duplicate_column }
+  }
+
+  Column { name, at }
+}
+
+fn check_row(reader: csv.Reader, width: Int) {
+  claim if succeeds { reader.row.size == width }
+
+  if reader.row.size != width {
+    fail csv.ParseError { line: reader.line, kind: :wrong_cell_count }
+  }
+
+  check_quotes(reader.row, reader.line)
 }
 
 // Two stray quotes, such as ditto marks, make one valid cell of the lines between them, and a row
@@ -114,19 +145,14 @@ fn check_quotes(cells: [Text], line: Int) {
   }
 }
 
-fn cell(reader: csv.Reader, column: Str) -> Str {
-  reader.get(column) else panic("`open` found the column, and `next` refuses a short row")
-}
-
 // `Reader.decode` would do this too, but a proof can't tell which number it returns.
-fn read_time(reader: csv.Reader, column: Str) -> Int {
-  claim if succeeds {
-    reader.get(column) is some(text) and spells(text.trim(), result)
-  }
+fn read_time(reader: csv.Reader, column: Column) -> Int {
+  require column.at < reader.row.size
+  claim if succeeds { spells(reader.row[column.at].trim(), result) }
 
-  text = cell(reader, column)
+  text = reader.row[column.at]
   parse_time(text) else fail csv.RecordError {
-    column,
+    column: column.name,
     line: reader.line,
     message: if text.is_blank() {
       "is empty, but must be a whole number"
@@ -211,6 +237,4 @@ spec fn is_after(reader: csv.Reader, rows: [List<List<u8>>], count: Int) -> Bool
     and reader.separator_byte() == ','
     and 0 <= count < rows.size
     and csv.table_of(reader.remaining(), ',') == rows[count + 1..]
-    and reader.names.size == rows[0].size
-    and every at, name in reader.names { is_called(rows[0][at], name) }
 }
