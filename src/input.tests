@@ -194,6 +194,14 @@ test "stray quotes can't swallow an outage" {
     == "line {line}: a quoted cell seems to hold a row, so look for a stray quote"
 }
 
+test "stray quotes can't hide an outage that would be refused" {
+  times = each("3,", "3.5,4.5", "2027-01-07 09:00,2027-01-07 09:10")
+  expect read_outages("start,end,note\n1,2,\"\n{times},\"\n") fails BadLine {
+    line: 2,
+    problem: :row_in_quotes,
+  }
+}
+
 test "stray quotes can't swallow a pass" {
   expect read_passes("satellite,rise,set\nISS,1,2\n\",3,4\n\",5,6\n") fails BadLine {
     line: 3,
