@@ -209,6 +209,37 @@ test "stray quotes can't swallow a pass" {
   }
 }
 
+// Ways that a person might write a row's times, of which only the first can be read.
+table Times  | start: Str         | end: Str {
+  whole      | "3"                | "4"
+  unfinished | "3"                | ""
+  no_start   | "?"                | "4"
+  fractions  | "3.5"              | "4.5"
+  dates      | "2027-01-07 09:00" | "2027-01-07 09:10"
+}
+
+test "two stray quotes in a column never cost a row, whatever is between them" (
+  layout: Layout,
+  between: List<Times>,
+  are_dittos: Bool,
+) {
+  // The quotes go in after the layout, which would escape them.
+  (opening, closing) = if are_dittos { ("<", ">") } else { ("<storm", "dish 12>") }
+  first = each(Times.all)
+  last = each(Times.all)
+  var rows: List<List<Text>> = [["ISS", first.start, first.end, opening]]
+  for times in between { rows.push(["ISS", times.start, times.end, "wind"]) }
+  rows.push(["ISS", last.start, last.end, closing])
+
+  unquoted = Layout { ..layout, is_quoted: false }
+  outages = unquoted.file(["cause", "start", "end", "note"], rows)
+  passes = unquoted.file(["satellite", "rise", "set", "note"], rows)
+  expect read_outages(with_quotes(outages)) fails BadLine { problem: :row_in_quotes, .. }
+  expect read_passes(with_quotes(passes)) fails BadLine { problem: :row_in_quotes, .. }
+}
+
+fn with_quotes(file: Str) -> Text { file.replace("<", "\"").replace(">", "\"") }
+
 test "a note may have several lines, or several numbers" {
   note = each("storm, wind,\nand 2 or 3 hours of hail", "dishes 1, 2, 3", "ticket\n4711")
   expect read_outages("start,end,note\n1,2,\"{note}\"\n") == [Span { start: 1, end: 2 }]
