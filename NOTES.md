@@ -39,8 +39,10 @@
   satellites. The tables list them in the order of their bytes.
 - A file needs its header even if it has no rows. Columns may be in any order and any case, and others
   are ignored, even if they share a name. Two with the name of a column that's read are refused.
-- A quoted cell may have several lines, unless two or more of its pieces between commas and line
-  breaks are whole numbers. It's then refused, since that's how two stray quotes swallow a row.
+- A quoted cell may have several lines, unless it seems to hold a row that two stray quotes have
+  swallowed. So it's refused if two or more of its pieces between commas and line breaks are whole
+  numbers. It's also refused if its row's first line has as many commas as the header, and a later
+  line has as many and a digit.
 - A time may be written with a sign, or with a point and zeros, as in `+50.0`. Nothing is rounded, so
   `50.5` and `1.79931E+09` are refused.
 - `--minimum` has no default, since only the station knows what it can use. 0 flags nothing.

@@ -5,6 +5,7 @@ import ./coverage { Pass }
 import ./spans { Span }
 
 const cell_ends = ascii_set(",\n")
+const line_ends = ascii_set("\r\n")
 
 type Column { name: Text, at: Size }
 
@@ -135,14 +136,29 @@ fn check_row(reader: csv.Reader, width: Int) {
 }
 
 // Two stray quotes, such as ditto marks, make one valid cell of the lines between them, and a row
-// would be lost in it. Such a cell has a line break and that row's two times.
+// would be lost in it. Either its times or its commas give that row away.
 fn check_quotes(cells: [Text], line: Int) {
-  for text in cells {
-    if text.has('\n')
-        and text.split_in(cell_ends).count(part => parse_time(part) is not none) >= 2 {
-      fail BadLine { line, problem: :row_in_quotes }
-    }
+  has_line_break = cells.any(text => text.find_in(line_ends) is not none)
+  if has_line_break and (cells.any(text => hides_two_times(text)) or has_two_full_lines(cells)) {
+    fail BadLine { line, problem: :row_in_quotes }
   }
+}
+
+fn hides_two_times(cell: Str) -> Bool {
+  cell.has('\n') and cell.split_in(cell_ends).count(part => parse_time(part) is not none) >= 2
+}
+
+// Whether the row's first line and a later one would each have a cell for every column, if there
+// were no quotes. The later one needs a digit, since prose has commas too.
+fn has_two_full_lines(cells: [Text]) -> Bool {
+  unquoted = cells.join(",")
+  lines = unquoted.split_in(line_ends).list()
+  commas = cells.size - 1
+  lines.size >= 2
+    and lines[0].count(",") >= commas
+    and lines[1..].any(
+      line => line.count(",") >= commas and line.bytes.any(byte => byte.is_digit())
+    )
 }
 
 // `Reader.decode` would do this too, but a proof can't tell which number it returns.

@@ -188,6 +188,9 @@ test "stray quotes can't swallow an outage" {
     ("start,note,end\n1,\"storm,2\n3,dish 12\",4\n", 2),
     ("start,end,note\n1,2,\"storm\n3.0, 4.0,wind\n5,6,over\"\n", 2),
     ("start,end,\"note\n1,2,dish 12\"\n", 1),
+    ("start,end,\"note\n1,,dish 12\"\n", 1),
+    ("start,end,note,by\n1,2,\"\n3,4,\",Ann\n", 2),
+    ("start,end,note\n1,2,\"\r3,4,\"\n", 2),
   )
 
   expect refusal_of(text)
@@ -241,6 +244,11 @@ test "two stray quotes in a column never cost a row, whatever is between them" (
 fn with_quotes(file: Str) -> Text { file.replace("<", "\"").replace(">", "\"") }
 
 test "a note may have several lines, or several numbers" {
-  note = each("storm, wind,\nand 2 or 3 hours of hail", "dishes 1, 2, 3", "ticket\n4711")
+  note = each(
+    "storm, wind,\nand 2 or 3 hours of hail",
+    "dishes 1, 2, 3",
+    "ticket\n4711",
+    "storm\nwind, hail, rain",
+  )
   expect read_outages("start,end,note\n1,2,\"{note}\"\n") == [Span { start: 1, end: 2 }]
 }
