@@ -73,6 +73,22 @@ test "names are compared exactly but for their ends, and listed by their bytes" 
   })
 }
 
+test "an invisible mark doesn't get a satellite's seconds counted twice" with scenarios {
+  with_tool(() => {
+    write_file("pasted", "satellite,rise,set\nISS,0,600\nISS\u{200e},0,600\n")
+    expect run_command("pasted --week 1970-01-01 --minimum 0")
+      == refusal("pasted: line 3: the name looks like the one on line 2, but its characters differ")
+  })
+}
+
+test "a name that's only an invisible mark is blank" with scenarios {
+  with_tool(() => {
+    write_file("pasted", "satellite,rise,set\n\u{200e},0,600\n")
+    expect run_command("pasted --week 1970-01-01 --minimum 0")
+      == refusal("pasted: line 2: the satellite has no name")
+  })
+}
+
 test "a file that can't be used is named, and no table is printed" with scenarios {
   with_tool(() => {
     write_file("backward", "satellite,rise,set\na,5,4\n")
