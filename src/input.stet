@@ -37,6 +37,9 @@ pub fn read_passes(text: Str) -> List<Pass> {
   // **No pass is lost, made up, moved or given to another satellite.**
   claim if succeeds { lists_passes(text, result) }
 
+  // **No satellite gets a second row under a name that looks the same.**
+  claim if succeeds { are_told_apart(result) }
+
   spec rows = rows_of(text)
   var passes = List<Pass>(), reader = open(text)
   width = reader.row.size
@@ -161,6 +164,19 @@ fn has_two_full_lines(cells: [Text]) -> Bool {
     )
 }
 
+// What a person sees of a name. That leaves out invisible marks, the characters that the tables
+// print as U+FFFD, the kind and number of spaces between words, and how accents are encoded.
+fn appearance(name: Str) -> Text {
+  var visible = ""
+  for char in name.chars {
+    if not (unicode.is_default_ignorable(char) or char.is_unsafe_to_print() or char == '\u{fffd}') {
+      visible.push_char(char)
+    }
+  }
+
+  unicode.words(unicode.nfc(visible)).join(" ")
+}
+
 // `Reader.decode` would do this too, but a proof can't tell which number it returns.
 fn read_time(reader: csv.Reader, column: Column) -> Int {
   require column.at < reader.row.size
@@ -203,6 +219,15 @@ pub spec fn lists_outages(text: Str, outages: [Span]) -> Bool {
   rows = rows_of(text)
   rows.size == outages.size + 1
     and every at, outage in outages { is_outage(rows[0], rows[at + 1], outage) }
+}
+
+// Whether each name can be seen, and names that look the same are the same.
+spec fn are_told_apart(passes: [Pass]) -> Bool {
+  every pass in passes {
+    appearance(pass.satellite) != "" and every other in passes {
+      appearance(other.satellite) != appearance(pass.satellite) or other.satellite == pass.satellite
+    }
+  }
 }
 
 // A file's rows, by the csv library's definition of the format. The header is the first.

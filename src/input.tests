@@ -252,3 +252,71 @@ test "a note may have several lines, or several numbers" {
   )
   expect read_outages("start,end,note\n1,2,\"{note}\"\n") == [Span { start: 1, end: 2 }]
 }
+
+// Pieces of a name, and what a person sees of each in the tables.
+table Piece        | text: Str  | seen: Str {
+  letter           | "N"        | "N"
+  small_letter     | "n"        | "n"
+  digit            | "1"        | "1"
+  accented         | "\u{d1}"   | "Ñ"
+  letter_and_tilde | "N\u{303}" | "Ñ"
+  space            | " "        | " "
+  no_break_space   | "\u{a0}"   | " "
+  thin_space       | "\u{2009}" | " "
+  direction_mark   | "\u{200e}" | ""
+  zero_width_space | "\u{200b}" | ""
+  byte_order_mark  | "\u{feff}" | ""
+  soft_hyphen      | "\u{ad}"   | ""
+}
+
+// A name as it's written, and as it's seen.
+data Name { text: Text, seen: Text }
+
+fn name_of(pieces: [Piece]) -> Name {
+  Name {
+    text: unicode.trim(pieces.map(piece => piece.text).join("")),
+    seen: pieces.map(piece => piece.seen).join("").words().list().join(" "),
+  }
+}
+
+test "names are accepted just if a person can see each, and tell them apart" (
+  spellings: List<[Piece; 3]>,
+) {
+  names = spellings.map(pieces => name_of(pieces))
+  var file = "satellite,rise,set\n"
+  for at, name in names {
+    file.add("{name.text},0,1\n")
+    line = at + 2
+    if name.seen.is_empty() {
+      expect refusal_of_passes(file) == "line {line}: the satellite has no name"
+      return
+    }
+
+    if names[..at].find_where(other => other.seen == name.seen) is some(first)
+        and names[first].text != name.text {
+      expect refusal_of_passes(file)
+        == "line {line}: the name looks like the one on line {first + 2}, but its characters differ"
+      return
+    }
+  }
+
+  expect read_passes(file) == names.map(name => pass_of(name.text, 0, 1))
+}
+
+test "no character gives two satellites the same printed name" {
+  // This range has each kind of character that the tables leave out or replace.
+  for code in 0..0x2100 {
+    name = "a{Char.of(u32(code)) else panic("it's no surrogate")}b"
+    shown = unicode.format_table([[name]], [])
+    for other in ["ab", "a\u{fffd}b"] {
+      if other != name and unicode.format_table([[other]], []) == shown {
+        expect refusal_of_passes("satellite,rise,set\n{other},0,1\n\"{name}\",0,1\n") is not none
+      }
+    }
+  }
+}
+
+fn refusal_of_passes(passes: Str) -> Text? {
+  _ = read_passes(passes) catch e { return "{e}" }
+  none
+}
