@@ -8,8 +8,9 @@
 - **Do short passes count in the totals?** They do: the spec only asks to flag them.
 - **Do two satellites that are in view at once both count?** They do, though one antenna can't serve
   both. So there's no total over all satellites, which would look like antenna time and not be.
-- **Are two names that only look alike one satellite?** They're two, so `ISS` with an invisible mark
-  pasted into it gets a second row that also reads `ISS`, and seconds that both have are in both rows.
+- **Should names that look the same be merged?** A file that has both `ISS` and `ISS` with an invisible
+  mark is refused, since to merge them would be a guess. Names that differ in case, or by a letter
+  or a dash that resembles another, are two satellites, and seconds that both have are in both rows.
 - **Should a cell be allowed several lines at all?** It is, since spreadsheets export such notes,
   unless it seems to hold a row (see below). Refusing them all would be simpler, and stricter.
 
@@ -25,6 +26,7 @@
 7. A week begins at its date's midnight, and ends at the second that the next week begins.
 8. Each row of a file becomes exactly one pass or outage, or else the whole file is refused.
 9. The printed tables say what the library counted, under the right satellite and the right date.
+10. No two satellites in a file have names that differ only by invisible characters.
 
 ## Other rules
 - Passes that touch, where one sets at the second that the next rises, merge into one.
@@ -37,6 +39,9 @@
 - A satellite whose passes all come to nothing is listed with zeros.
 - Names are compared exactly, apart from white space at their ends, so `ISS` and `iss` are two
   satellites. The tables list them in the order of their bytes.
+- A file is refused if two of its names differ only by invisible or control characters, by the kind or
+  number of spaces between words, or by how an accent is encoded. A name of only invisible or control
+  characters is blank. `tally` itself takes any names.
 - A file needs its header even if it has no rows. Columns may be in any order and any case, and others
   are ignored, even if they share a name. Two with the name of a column that's read are refused.
 - A quoted cell may have several lines, unless it seems to hold a row that two stray quotes have

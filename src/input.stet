@@ -14,6 +14,7 @@ pub data BadLine { line: Int, problem: Problem }
 pub type Problem =
   | no_column(Text)
   | no_satellite
+  | looks_like_line(Int)
   | sets_before_rise
   | ends_before_start
   | row_in_quotes
@@ -23,6 +24,8 @@ pub BadLine is Shown {
     reason = match @problem {
       :no_column(name) => "the header has no column called {name}"
       :no_satellite => "the satellite has no name"
+      :looks_like_line(first) =>
+        "the name looks like the one on line {first}, but its characters differ"
       :sets_before_rise => "the pass sets before it rises"
       :ends_before_start => "the outage ends before it starts"
       :row_in_quotes => "a quoted cell seems to hold a row, so look for a stray quote"
@@ -41,7 +44,7 @@ pub fn read_passes(text: Str) -> List<Pass> {
   claim if succeeds { are_told_apart(result) }
 
   spec rows = rows_of(text)
-  var passes = List<Pass>(), reader = open(text)
+  var passes = List<Pass>(), names = Names {}, reader = open(text)
   width = reader.row.size
   satellite_column = find_column(reader, "satellite")
   rise_column = find_column(reader, "rise")
@@ -49,12 +52,13 @@ pub fn read_passes(text: Str) -> List<Pass> {
   while reader.next() {
     invariant is_after(reader, rows, passes.size)
     invariant every at, pass in passes { is_pass(rows[0], rows[at + 1], pass) }
+    invariant every pass in passes { names.accepted.has(pass.satellite) }
 
     check_row(reader, width)
     rise = read_time(reader, rise_column)
     set = read_time(reader, set_column)
     satellite = unicode.trim(reader.row[satellite_column.at])
-    if satellite.is_empty() { fail BadLine { line: reader.line, problem: :no_satellite } }
+    names.accept(satellite, reader.line)
     if set < rise {
       fail BadLine { line: reader.line, problem: :sets_before_rise }
     }
@@ -162,6 +166,30 @@ fn has_two_full_lines(cells: [Text]) -> Bool {
     and lines[1..].any(
       line => line.count(",") >= commas and line.bytes.any(byte => byte.is_digit())
     )
+}
+
+// The satellites' names so far. `accepted` saves working out a name's appearance on every row.
+type Names { accepted: Set<Text> = Set(), by_appearance: Map<Text, Spelling> = Map() }
+  claim every name in @accepted {
+    appearance(name) != "" and @by_appearance.get(appearance(name))?.name == name
+  }
+
+type Spelling { name: Text, first_line: Int }
+
+// Refuses a name that can't be seen, or that looks like another. Seconds that both had would be
+// counted twice, in two rows that read the same, and to merge them would be a guess.
+fn Names.accept(edit self, name: Str, line: Int) {
+  claim if succeeds { @accepted.has(name) and @accepted.has_all(old @accepted) }
+
+  if @accepted.has(name) { return }
+  seen = appearance(name)
+  if seen.is_empty() { fail BadLine { line, problem: :no_satellite } }
+  if @by_appearance.get(seen) is some(other) {
+    fail BadLine { line, problem: :looks_like_line(other.first_line) }
+  }
+
+  @by_appearance[seen] = Spelling { name, first_line: line }
+  @accepted.add(name)
 }
 
 // What a person sees of a name. That leaves out invisible marks, the characters that the tables
