@@ -4,8 +4,8 @@ import os
 import pathlib
 import re
 import shlex
-import shutil
 import subprocess
+import tempfile
 import textwrap
 
 project = pathlib.Path(__file__).resolve().parent.parent
@@ -17,19 +17,20 @@ def find_one(pattern):
     return found
 
 
-def expect_output(command, expected):
-    ran = subprocess.run(command, capture_output=True, text=True, timeout=300)
+def expect_output(command, folder, expected):
+    ran = subprocess.run(command, cwd=folder, capture_output=True, text=True, timeout=300)
     assert (ran.returncode, ran.stdout) == (0, expected), (ran, expected)
 
 
-# The examples run in a copy, which has package.stet so that its limits apply to them.
-shutil.copy(project / "package.stet", ".")
-for folder in ["src", "example"]:
-    shutil.copytree(project / folder, folder)
-
 arguments, tables = find_one(r"\n    \$ out/tally ([^\n]*)\n(.*?\n)\n(?! )")
-expect_output([os.environ["PROGRAM"], *shlex.split(arguments)], textwrap.dedent(tables))
+expect_output([os.environ["PROGRAM"], *shlex.split(arguments)], project, textwrap.dedent(tables))
 
-printed, program = find_one(r"prints `([^`]*)`:\n\n```stet\n(.*?)```")
-pathlib.Path("src/example.stet").write_text(program)
-expect_output(["stet", "run", "src/example.stet"], printed + "\n")
+# The library's example runs in a project of its own, as a user's program would.
+with tempfile.TemporaryDirectory() as scratch:
+    user = pathlib.Path(scratch) / "user"
+    subprocess.run(["stet", "new", user, "tool", "empty"], check=True, timeout=300)
+    subprocess.run(["stet", "add", project, "station/tally"], cwd=user, check=True, timeout=300)
+
+    printed, program = find_one(r"prints `([^`]*)`:\n\n```stet\n(.*?)```")
+    (user / "src/main.stet").write_text(program)
+    expect_output(["stet", "run", "src/main.stet"], user, printed + "\n")
