@@ -4,12 +4,30 @@ import os
 import pathlib
 import re
 import shlex
+import shutil
 import subprocess
 import tempfile
 import textwrap
 
 project = pathlib.Path(__file__).resolve().parent.parent
 readme = (project / "README.md").read_text()
+
+WHOLE_COMMAND = """\
+import time
+import station/tally { tally }
+import station/tally/input
+import station/tally/report
+import station/tally/weeks { Week }
+
+const passes_file: Str = embed "passes.csv"
+const outages_file: Str = embed "outages.csv"
+
+fn main() {
+  week = Week.starting(time.Date { year: 2027, month: 1, day: 4 }) else panic("it ends in 2027")
+  coverages = tally(week, input.read_passes(passes_file), input.read_outages(outages_file))
+  Console.print(report.render(week, coverages, 120))
+}
+"""
 
 
 def find_one(pattern):
@@ -34,3 +52,9 @@ with tempfile.TemporaryDirectory() as scratch:
     printed, program = find_one(r"prints `([^`]*)`:\n\n```stet\n(.*?)```")
     (user / "src/main.stet").write_text(program)
     expect_output(["stet", "run", "src/main.stet"], user, printed + "\n")
+
+    # With what the library makes public, a user can print all that the command does.
+    (user / "src/main.stet").write_text(WHOLE_COMMAND)
+    for file in ["passes.csv", "outages.csv"]:
+        shutil.copy(project / "example" / file, user / "src")
+    expect_output(["stet", "run", "src/main.stet"], user, textwrap.dedent(tables) + "\n")
