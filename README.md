@@ -4,7 +4,7 @@ for a week. They cut each pass to the week, remove the station's outages, merge 
 overlapping passes, and flag what's then too short to use.
 
 ## The command
-Build it with `stet release -o out/tally`, and run it:
+Build it with `stet release`, and run it:
 
     $ out/tally example/passes.csv --outages example/outages.csv --week 2027-01-04 --minimum 120
     Visible seconds, 2027-01-04 to 2027-01-10 (UTC)
@@ -30,13 +30,14 @@ It exits with 0 when it has printed the tables, with 2 for a wrong option or fil
 output couldn't be written.
 
 ## The library
-Start from `tally` in src/coverage.stet. This program, saved in src/, prints `[100, 150, 0, 0, 0, 0, 0] 250 1`:
+Add it to your project with `stet add DIR station/tally`, where DIR is this folder, and start from
+`tally` in tally.stet. This program prints `[100, 150, 0, 0, 0, 0, 0] 250 1`:
 
 ```stet
 import time
-import ./coverage { Pass, tally }
-import ./spans { Span }
-import ./weeks { Week }
+import station/tally { Pass, tally }
+import station/tally/spans { Span }
+import station/tally/weeks { Week }
 
 fn main() {
   week = Week.starting(time.Date { year: 2027, month: 1, day: 4 }) else panic("it ends in 2027")
@@ -50,8 +51,8 @@ fn main() {
 }
 ```
 
-src/spans.stet has the arithmetic on seconds, and src/weeks.stet the calendar. src/input.stet reads
-the CSV, and src/report.stet lays out the tables.
+spans.stet has the arithmetic on seconds, and weeks.stet the calendar. input.stet reads the CSV, and
+report.stet lays out the tables. The command is in src/tally/.
 
 ## What's proved
 For any passes and outages, in any order, the library's answer keeps these rules:
@@ -92,4 +93,5 @@ a time is written. They can't know that a file is complete, or that its times ar
   a month, a leap day or a new year on each day of the week.
 - A large week. test/large.py runs the built command on 710,000 passes, checks that all of its printed
   numbers add up, and compares 100 satellites with a model that marks each second of the week.
-- Both examples on this page, which test/readme.py runs as they're written.
+- Both examples on this page, which test/readme.py runs as they're written, the library's in a
+  project of its own.

@@ -7,6 +7,7 @@ import os
 import random
 import re
 import subprocess
+import tempfile
 
 DAY = 86_400
 WEEK = 7 * DAY
@@ -14,6 +15,10 @@ START = 1_799_020_800  # 2027-01-04
 MINIMUM = 120
 
 rng = random.Random(1)
+
+# A library's scripts start in the project's own folder.
+scratch = tempfile.TemporaryDirectory()
+os.chdir(scratch.name)
 
 
 def random_span(longest):

@@ -1,4 +1,4 @@
-import ./coverage { Pass, tally }
+import ./tally { Pass, tally }
 
 fn report_of(week: Week, rows: [(Str, Int, Int)], minimum: Int) -> Text {
   passes = rows.map(((satellite, start, end)) => Pass { satellite, span: Span { start, end } })

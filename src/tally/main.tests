@@ -2,8 +2,8 @@
 import server/scenarios { CommandResult, run_command, write_file }
 import ./model { Day, Row }
 
-const example_passes: [u8] = embed "../example/passes.csv"
-const example_outages: [u8] = embed "../example/outages.csv"
+const example_passes: [u8] = embed "../../example/passes.csv"
+const example_outages: [u8] = embed "../../example/outages.csv"
 const this_week: Str = "--week 2027-01-04 --minimum 120"
 
 fn with_tool(scene: fn()) {

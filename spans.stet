@@ -1,5 +1,7 @@
 // Arithmetic on stretches of whole seconds.
 
+pub module
+
 part proofs/spans
 
 // The seconds from `start` up to, but not including, `end`.

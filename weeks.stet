@@ -1,4 +1,7 @@
 // Days and weeks, as spans of Unix seconds. Each day runs from one midnight UTC to the next.
+
+pub module
+
 import time { Date, DayNumber }
 import ./spans { Span }
 

@@ -1,4 +1,10 @@
 // Totals the seconds that satellites were in view of a station.
+
+pub module
+
+must be proved
+must only panic explicitly
+
 import maps
 import time { DayNumber }
 import ./spans { Span, Timeline, covers }

@@ -1,7 +1,12 @@
 // Lays out a week's coverage as two tables: each satellite's totals, and then its merged passes.
+
+pub module
+
+must only panic explicitly
+
 import time { Date, Timestamp }
 import unicode { Align }
-import ./coverage { Coverage, is_short }
+import ./tally { Coverage, is_short }
 import ./spans { Span }
 import ./weeks { Week, day_span }
 

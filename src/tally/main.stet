@@ -7,12 +7,12 @@ must only panic explicitly
 import cli
 import io
 import system
+import tally { Pass, tally }
 import time
-import ./coverage
-import ./input
-import ./report
-import ./spans { Span }
-import ./weeks { Week }
+import tally/input
+import tally/report
+import tally/spans { Span }
+import tally/weeks { Week }
 
 // Totals each satellite's visible seconds for a week. Times in the files are Unix seconds.
 data Options {
@@ -38,7 +38,7 @@ fn read_text(file: cli.File) -> Text {
   io.read_text(file.path()) catch e { fail BadInput { message: "{e.unquoted()}" } }
 }
 
-fn load_passes(file: cli.File) -> List<coverage.Pass> {
+fn load_passes(file: cli.File) -> List<Pass> {
   claim if succeeds {
     any read_text(from) returned text { from == file and input.lists_passes(text, result) }
   }
@@ -59,7 +59,7 @@ fn load_outages(file: cli.File) -> List<Span> {
 fn run(options: Options) -> Text {
   // **What's tallied is what was asked for.** So a file of outages that can't be read is never
   // taken for a week with none.
-  claim before coverage.tally(week, passes, outages) {
+  claim before tally(week, passes, outages) {
     Week.starting(options.week) == week
       and (any load_passes(from) returned loaded { from == options.passes and loaded == passes })
       and if options.outages is some(file) {
@@ -70,7 +70,7 @@ fn run(options: Options) -> Text {
   }
 
   claim if succeeds {
-    any coverage.tally(week, _, _) returned coverages {
+    any tally(week, _, _) returned coverages {
       result == report.render(week, coverages, options.minimum)
     }
   }
@@ -79,7 +79,7 @@ fn run(options: Options) -> Text {
     else fail BadInput { message: "--week has to end within the year 9999" }
   passes = load_passes(options.passes)
   outages = if options.outages is some(file) { load_outages(file) } else { List<Span>() }
-  report.render(week, coverage.tally(week, passes, outages), options.minimum)
+  report.render(week, tally(week, passes, outages), options.minimum)
 }
 
 fn main() -> u8 {

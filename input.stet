@@ -1,7 +1,12 @@
 // Reads passes and outages from CSV. Columns are found by name, and any others are ignored.
+
+pub module
+
+must only panic explicitly
+
 import csv
 import unicode
-import ./coverage { Pass }
+import ./tally { Pass }
 import ./spans { Span }
 
 const cell_ends = ascii_set(",\n")
@@ -36,7 +41,7 @@ pub BadLine is Shown {
 }
 
 // Reads the columns satellite, rise and set.
-pub fn read_passes(text: Str) -> List<Pass> {
+pub fn read_passes(text: Str) -> List<Pass> fails BadLine | csv.ParseError | csv.RecordError {
   // **No pass is lost, made up, moved or given to another satellite.**
   claim if succeeds { lists_passes(text, result) }
 
@@ -71,7 +76,7 @@ pub fn read_passes(text: Str) -> List<Pass> {
 }
 
 // Reads the columns start and end.
-pub fn read_outages(text: Str) -> List<Span> {
+pub fn read_outages(text: Str) -> List<Span> fails BadLine | csv.ParseError | csv.RecordError {
   // **No outage is lost, made up or moved.**
   claim if succeeds { lists_outages(text, result) }
 
