@@ -114,6 +114,7 @@ fn Timeline.cut_to(self, window: Span) -> Timeline {
   first = @spans.partition_point(span => span.end <= window.start)
   var pieces = List<Span>()
   for at in first..@spans.size {
+    // `pieces` is the answer for the spans that are done.
     invariant every second: Int {
       covers(pieces, second) == (covers(@spans[..at], second) and window.has(second))
     }
