@@ -1,6 +1,14 @@
 # Notes
 
 ## Open questions
+- **Should times in milliseconds be refused?** They're read as seconds, with no warning. So outages in
+  milliseconds are all ignored and their time is counted, and a pass with only its set in milliseconds
+  fills the rest of the week. Refusing any time after the year 9999 would catch both, but would also
+  refuse a huge number that stands for "no end yet".
+- **Should a file have to end with a line break?** It needn't, as CSV allows, so one that's cut short
+  in its last cell may be accepted. `NOAA 19` can then become `NOAA 1`, and a rise in the last column
+  can move back to 1970, which counts all of the week up to the set. A file that's cut between two
+  rows can't be noticed either way.
 - **Is midnight UTC?** The spec names no time zone. Times are taken as Unix seconds, and a week as
   seven UTC days from any date. A station that bills by local days would need a zone.
 - **Is a pass short if only the week's edge makes it so?** It's flagged, since it's judged by what's
@@ -12,7 +20,9 @@
   mark is refused, since to merge them would be a guess. Names that differ in case, or by a letter
   or a dash that resembles another, are two satellites, and seconds that both have are in both rows.
 - **Should a cell be allowed several lines at all?** It is, since spreadsheets export such notes,
-  unless it seems to hold a row (see below). Refusing them all would be simpler, and stricter.
+  unless it seems to hold a row (see below). That's a guess, which refuses an honest note such as two
+  ticket numbers on their own lines, and misses a swallowed line that's short and has no whole times,
+  or has no digit. Refusing them all would be simpler, and would miss nothing.
 
 ## Rules that must always hold
 1. A satellite's pass durations add up exactly to its weekly total, and so do its daily totals.
@@ -34,8 +44,8 @@
   splits only the daily totals, and the pass stays whole.
 - A pass or an outage of no length is accepted and changes no total. One that ends before it starts is
   refused, as is a blank satellite name. The first bad line stops the run, and no table is printed.
-- A time may be any 64-bit number, however far from the week. So a wrong `--week`, or a file in
-  milliseconds, isn't an error: its passes and outages just fall outside the week.
+- A time may be any 64-bit number, however far from the week. So a wrong `--week` isn't an error: the
+  passes and outages just fall outside the week.
 - A satellite whose passes all come to nothing is listed with zeros.
 - Names are compared exactly, apart from white space at their ends, so `ISS` and `iss` are two
   satellites. The tables list them in the order of their bytes.

@@ -27,7 +27,7 @@ its start but not its end, so one from 100 to 160 lasts 60 seconds. The week sta
 midnight UTC on the date that you give.
 
 It exits with 0 when it has printed the tables, with 2 for a wrong option or file, and with 3 if the
-output couldn't be written.
+output couldn't be written. A closed pipe, as with `| head`, ends it quietly with 141.
 
 ## The library
 Add it to your project with `stet add DIR station/tally`, where DIR is this folder, and start from
@@ -68,14 +68,15 @@ Around that answer:
 - **The week.** It begins at its date's midnight UTC, lasts seven days, and ends at the second that
   the next week begins. Only a date after 9999-12-24 has no week.
 - **The files.** If a file is accepted, each row below its header becomes exactly one pass or outage,
-  with the times and the name that are in that row's columns.
+  with the times and the name that are in that row's columns. No two of its names look the
+  same, though what counts as looking the same is only tested.
 - **The tables' cells.** The totals have one row for each satellite, whose numbers are the seconds
   that count on each day and in the week, and its counts of passes and short passes. The other table
   has one row for each merged pass, with its satellite, its times and its length, and with SHORT
   exactly if it's under the minimum.
 - **The command.** It tallies the week and the files that its options name, so a file of outages that
-  can't be read is never taken for none. If it exits with 0, other than for `--help`, it has printed
-  the whole report.
+  can't be read is never taken for none. Once it has accepted its options, it exits with 0 only if it
+  has printed the whole report.
 
 No sum in this project's code can overflow, and no index can be out of range.
 
@@ -84,9 +85,11 @@ a time is written. They can't know that a file is complete, or that its times ar
 
 ## What's only tested
 - That a good file is accepted, and what a bad one is refused with. Generated files of many rows are
-  read back, in any order of columns, quoting and line endings.
+  read back, in any order of columns, quoting and line endings, and with any other columns.
 - That a row which two stray quotes have swallowed is noticed. To the proof it's part of a cell.
-- Reading the options from the command line.
+- Which names look the same: those that differ only by invisible characters, by spaces or by how an
+  accent is encoded. This is checked as a file is read, so `tally` itself takes any two names as two.
+- Reading the options from the command line, and exiting with 2 for a wrong one.
 - The step from the cells to the printed text, in `render`: handing each table the satellites and the
   minimum, the headings and their dates, the order of the satellites, and the columns. The command's
   output is compared with a model that has its own calendar, on generated weeks, and with the end of
