@@ -115,6 +115,56 @@ test "outages that can't all be read aren't taken for fewer" with scenarios {
   })
 }
 
+// Monday, from 10:00 to 10:10.
+const monday_pass: Str = "satellite,rise,set\nISS,1799056800,1799057400\n"
+
+fn run_with_outages(outages: Str) -> CommandResult {
+  write_file("monday", monday_pass)
+  write_file("down", outages)
+  run_command("monday {this_week} --outages down")
+}
+
+fn late_time(file: Str, column: Str) -> CommandResult {
+  hint = "times are seconds, and this one may be milliseconds"
+  refusal("{file}: {column}: is after the year 9999, on line 2 ({hint})")
+}
+
+test "outages in milliseconds are refused, and not ignored" with scenarios {
+  with_tool(() => {
+    expect run_with_outages("start,end\n1799056900000,1799057200000\n")
+      == late_time("down", "start")
+  })
+}
+
+test "a pass with one time in milliseconds is refused for that time" with scenarios {
+  (row, column) =
+    each(("ISS,1799056800,1799057400000", "set"), ("ISS,1799056800000,1799057400", "rise"))
+  with_tool(() => {
+    write_file("mixed", "satellite,rise,set\n{row}\n")
+    expect run_command("mixed {this_week}") == late_time("mixed", column)
+  })
+}
+
+test "an outage with no end yet may last until the year 9999 ends, and no longer" with scenarios {
+  tables = """
+    Visible seconds, 2027-01-04 to 2027-01-10 (UTC)
+    satellite  Mon 04  Tue 05  Wed 06  Thu 07  Fri 08  Sat 09  Sun 10  total  passes  short
+    ISS           100       0       0       0       0       0       0    100       1      1
+
+    Merged passes (SHORT is under 120 seconds)
+    satellite  from                  to                    seconds
+    ISS        2027-01-04T10:00:00Z  2027-01-04T10:01:40Z      100  SHORT
+
+    """
+  with_tool(() => {
+    expect run_with_outages("start,end\n1799056900,253402300799\n")
+      == CommandResult { stdout: tables }
+    for end in ["253402300800", "253402300800.0"] {
+      expect run_with_outages("start,end\n1799056900,{end}\n") == late_time("down", "end")
+    }
+  })
+}
+
 test "a wrong option is refused" with scenarios {
   with_tool(() => {
     expect run_command("passes --week 2027-01-04 --minimum -1")
