@@ -48,6 +48,11 @@ pub fn read_passes(text: Str) -> List<Pass> fails BadLine | csv.ParseError | csv
   // **No satellite gets a second row under a name that looks the same.**
   claim if succeeds { are_told_apart(result) }
 
+  // **No pass has a time after the year 9999,** as one in milliseconds would.
+  claim if succeeds {
+    every pass in result { ends_by_9999(pass.span) }
+  }
+
   spec rows = rows_of(text)
   var passes = List<Pass>(), names = Names {}, reader = open(text)
   width = reader.row.size
@@ -79,6 +84,11 @@ pub fn read_passes(text: Str) -> List<Pass> fails BadLine | csv.ParseError | csv
 pub fn read_outages(text: Str) -> List<Span> fails BadLine | csv.ParseError | csv.RecordError {
   // **No outage is lost, made up or moved.**
   claim if succeeds { lists_outages(text, result) }
+
+  // **No outage has a time after the year 9999,** as one in milliseconds would.
+  claim if succeeds {
+    every outage in result { ends_by_9999(outage) }
+  }
 
   spec rows = rows_of(text)
   var outages = List<Span>(), reader = open(text)
@@ -262,6 +272,9 @@ spec fn are_told_apart(passes: [Pass]) -> Bool {
     }
   }
 }
+
+// Whether neither of the span's times is later than the last second of the year 9999.
+spec fn ends_by_9999(span: Span) -> Bool { max(span.start, span.end) <= 253_402_300_799 }
 
 // A file's rows, by the csv library's definition of the format. The header is the first.
 spec fn rows_of(text: Str) -> List<List<List<u8>>> {

@@ -1,3 +1,5 @@
+import time { Date }
+
 fn pass_of(satellite: Str, start: Int, end: Int) -> Pass {
   Pass { satellite, span: Span { start, end } }
 }
@@ -65,10 +67,50 @@ test "columns that aren't read may share a name" {
   expect read_outages("start,by,end,By\n1,Ann,9,Bob\n") == [Span { start: 1, end: 9 }]
 }
 
-test "any span reads back" (span: Span) {
-  expect read_outages("start,end\n{span.start},{span.end}\n") == [span]
-  expect read_passes("satellite,rise,set\na,{span.start},{span.end}\n")
-    == [Pass { satellite: "a", span }]
+const end_of_9999 = Date { year: 9999, month: 12, day: 31 }.start_of_day().seconds() + 86_399
+
+fn too_late(column: Str, line: Int) -> Text {
+  hint = "times are seconds, and this one may be milliseconds"
+  "{column}: is after the year 9999, on line {line} ({hint})"
+}
+
+test "any span reads back, unless it has a time after the year 9999" (span: Span) {
+  outages = "start,end\n{span.start},{span.end}\n"
+  passes = "satellite,rise,set\na,{span.start},{span.end}\n"
+  if span.end <= end_of_9999 {
+    expect read_outages(outages) == [span]
+    expect read_passes(passes) == [Pass { satellite: "a", span }]
+  } else {
+    is_start_late = span.start > end_of_9999
+    expect refusal_of(outages) == too_late(if is_start_late { "start" } else { "end" }, 2)
+    expect refusal_of_passes(passes) == too_late(if is_start_late { "rise" } else { "set" }, 2)
+  }
+}
+
+test "the earliest and the latest times are read" {
+  second = each(Int.min_value(), -1_799_056_800_000, end_of_9999)
+  expect read_outages("start,end\n{second},{second}\n") == [Span { start: second, end: second }]
+  expect read_passes("satellite,rise,set\na,{second},{second}\n") == [pass_of("a", second, second)]
+}
+
+// A late start is also after its end, which mustn't be what's reported.
+test "a time after the year 9999 is refused in any column and row, however it's written" {
+  late = each(
+    "{end_of_9999 + 1}",
+    " +01799056800000.00 ",
+    "\"1799056800000\"",
+    "9223372036854775807",
+    "9223372036854775808",
+    "+1799056800000000000000000.0",
+  )
+
+  (row, outage_column, pass_column) =
+    each(("a,{late},2", "start", "rise"), ("a,1,{late}", "end", "set"))
+  at = each(0..=2)
+  var rows = List<Text>.filled(2, "a,1,2")
+  rows.insert(at, row)
+  expect refusal_of("cause,start,end\n{rows.join("\n")}") == too_late(outage_column, at + 2)
+  expect refusal_of_passes("satellite,rise,set\n{rows.join("\n")}") == too_late(pass_column, at + 2)
 }
 
 // The ways that two files with the same rows can differ.
