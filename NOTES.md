@@ -1,10 +1,6 @@
 # Notes
 
 ## Open questions
-- **Should times in milliseconds be refused?** They're read as seconds, with no warning. So outages in
-  milliseconds are all ignored and their time is counted, and a pass with only its set in milliseconds
-  fills the rest of the week. Refusing any time after the year 9999 would catch both, but would also
-  refuse a huge number that stands for "no end yet".
 - **Should a file have to end with a line break?** It needn't, as CSV allows, so one that's cut short
   in its last cell may be accepted. `NOAA 19` can then become `NOAA 1`, and a rise in the last column
   can move back to 1970, which counts all of the week up to the set. A file that's cut between two
@@ -37,6 +33,7 @@
 8. Each row of a file becomes exactly one pass or outage, or else the whole file is refused.
 9. The printed tables say what the library counted, under the right satellite and the right date.
 10. No two satellites in a file have names that differ only by invisible characters.
+11. No file is accepted with a time after the year 9999.
 
 ## Other rules
 - Passes that touch, where one sets at the second that the next rises, merge into one.
@@ -44,8 +41,10 @@
   splits only the daily totals, and the pass stays whole.
 - A pass or an outage of no length is accepted and changes no total. One that ends before it starts is
   refused, as is a blank satellite name. The first bad line stops the run, and no table is printed.
-- A time may be any 64-bit number, however far from the week. So a wrong `--week` isn't an error: the
-  passes and outages just fall outside the week.
+- A time may be any 64-bit number up to the end of the year 9999, however far from the week. So a
+  wrong `--week` isn't an error: the passes and outages just fall outside the week.
+- The message for a later time names its column, and says that it may be milliseconds, even if it's
+  too large for 64 bits. That comes before any complaint that its row ends before it starts.
 - A satellite whose passes all come to nothing is listed with zeros.
 - Names are compared exactly, apart from white space at their ends, so `ISS` and `iss` are two
   satellites. The tables list them in the order of their bytes.

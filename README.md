@@ -26,6 +26,10 @@ out `--outages` if there were none. Times are whole Unix seconds, and a pass or 
 its start but not its end, so one from 100 to 160 lasts 60 seconds. The week starts at
 midnight UTC on the date that you give.
 
+A file is refused if any of its times is later than 253402300799, the last second of the year 9999,
+since that time may be in milliseconds. Use 253402300799 for "no end yet". Milliseconds from before
+1978-01-12 are small enough that they may pass for seconds.
+
 It exits with 0 when it has printed the tables, with 2 for a wrong option or file, and with 3 if the
 output couldn't be written. A closed pipe, as with `| head`, ends it quietly with 141.
 
@@ -52,7 +56,8 @@ fn main() {
 ```
 
 spans.stet has the arithmetic on seconds, and weeks.stet the calendar. input.stet reads the CSV, and
-report.stet lays out the tables. The command is in src/tally/.
+report.stet lays out the tables. The command is in src/tally/. The readers in input.stet refuse the
+same files as the command, but `tally` itself takes any times.
 
 ## What's proved
 For any passes and outages, in any order, the library's answer keeps these rules:
@@ -68,8 +73,8 @@ Around that answer:
 - **The week.** It begins at its date's midnight UTC, lasts seven days, and ends at the second that
   the next week begins. Only a date after 9999-12-24 has no week.
 - **The files.** If a file is accepted, each row below its header becomes exactly one pass or outage,
-  with the times and the name that are in that row's columns. No two of its names look the
-  same, though what counts as looking the same is only tested.
+  with the times and the name that are in that row's columns. None of those times is after the year
+  9999. No two of its names look the same, though what counts as looking the same is only tested.
 - **The tables' cells.** The totals have one row for each satellite, whose numbers are the seconds
   that count on each day and in the week, and its counts of passes and short passes. The other table
   has one row for each merged pass, with its satellite, its times and its length, and with SHORT

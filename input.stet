@@ -5,12 +5,16 @@ pub module
 must only panic explicitly
 
 import csv
+import error
 import unicode
 import ./tally { Pass }
 import ./spans { Span }
 
 const cell_ends = ascii_set(",\n")
 const line_ends = ascii_set("\r\n")
+
+// The last second of the year 9999. Any time since 1978-01-12 is larger if it's in milliseconds.
+const last_time = 253_402_300_799
 
 type Column { name: Text, at: Size }
 
@@ -167,7 +171,12 @@ fn check_quotes(cells: [Text], line: Int) {
 }
 
 fn hides_two_times(cell: Str) -> Bool {
-  cell.has('\n') and cell.split_in(cell_ends).count(part => parse_time(part) is not none) >= 2
+  cell.has('\n') and cell.split_in(cell_ends).count(part => is_whole_number(part)) >= 2
+}
+
+fn is_whole_number(text: Str) -> Bool {
+  _ = parse_time(text) catch e { return e is :too_late }
+  true
 }
 
 // Whether the row's first line and a later one would each have a cell for every column, if there
@@ -220,33 +229,41 @@ fn appearance(name: Str) -> Text {
   unicode.words(unicode.nfc(visible)).join(" ")
 }
 
+table BadTime | message: error.Sentence {
+  empty       | "is empty, but must be a whole number"
+  not_whole   | "must be a whole number"
+  too_late    | "is after the year 9999 (times are seconds, and this one may be milliseconds)"
+}
+
 // `Reader.decode` would do this too, but a proof can't tell which number it returns.
 fn read_time(reader: csv.Reader, column: Column) -> Int {
   require column.at < reader.row.size
-  claim if succeeds { spells(reader.row[column.at].trim(), result) }
+  claim if succeeds {
+    spells(reader.row[column.at].trim(), result) and result <= last_time
+  }
 
-  text = reader.row[column.at]
-  parse_time(text) else fail csv.RecordError {
-    column: column.name,
-    line: reader.line,
-    message: if text.is_blank() {
-      "is empty, but must be a whole number"
-    } else {
-      "must be a whole number"
-    },
+  parse_time(reader.row[column.at]) catch e {
+    fail csv.RecordError { column: column.name, line: reader.line, message: e.message }
   }
 }
 
 // A spreadsheet may write 5 as 5.0.
-fn parse_time(text: Str) -> Int? {
-  claim if result is some(time) { spells(text.trim(), time) }
+fn parse_time(text: Str) -> Int {
+  claim if succeeds { spells(text.trim(), result) and result <= last_time }
 
+  if text.is_blank() { fail BadTime.empty }
   (whole, fraction) = text.trim().cut('.')
   if fraction is some(digits) and (digits.is_empty() or digits.bytes.any(digit => digit != '0')) {
-    return none
+    fail BadTime.not_whole
   }
 
-  whole.to_int()
+  time = whole.parse_int() catch e {
+    is_too_late = e is :too_large and not whole.starts_with("-")
+    fail if is_too_late { BadTime.too_late } else { BadTime.not_whole }
+  }
+
+  if time > last_time { fail BadTime.too_late }
+  time
 }
 
 // ## What a file says, for the claims

@@ -71,7 +71,7 @@ const end_of_9999 = Date { year: 9999, month: 12, day: 31 }.start_of_day().secon
 
 fn too_late(column: Str, line: Int) -> Text {
   hint = "times are seconds, and this one may be milliseconds"
-  "{column}: is after the year 9999, on line {line} ({hint})"
+  "{column}: is after the year 9999 ({hint}), on line {line}"
 }
 
 test "any span reads back, unless it has a time after the year 9999" (span: Span) {
@@ -112,6 +112,9 @@ test "a time after the year 9999 is refused in any column and row, however it's 
   expect refusal_of("cause,start,end\n{rows.join("\n")}") == too_late(outage_column, at + 2)
   expect refusal_of_passes("satellite,rise,set\n{rows.join("\n")}") == too_late(pass_column, at + 2)
 }
+
+// A span that a file may have.
+data Readable { span: Span } where span.end <= end_of_9999
 
 // The ways that two files with the same rows can differ.
 data Layout {
@@ -162,17 +165,17 @@ fn Layout.file(self, header: List<Text>, rows: [List<Text>]) -> Text {
 
 test "every row of a file reads back, however it's laid out" (
   layout: Layout,
-  rows: List<(Words, Span, Words)>,
+  rows: List<(Words, Readable, Words)>,
 ) {
-  cells = rows.map(((name, span, note)) => {
+  cells = rows.map(((name, Readable { span }, note)) => {
     row: List<Text> = [name.text, "{span.start}", "{span.end}", note.text]
     row
   })
 
   expect read_passes(layout.file(["satellite", "rise", "set", "note"], cells))
-    == rows.map(((name, span, _)) => Pass { satellite: name.text, span })
+    == rows.map(((name, Readable { span }, _)) => Pass { satellite: name.text, span })
   expect read_outages(layout.file(["cause", "Start", "END", "note"], cells))
-    == rows.map(((_, span, _)) => span)
+    == rows.map(((_, Readable { span }, _)) => span)
 }
 
 // Headings that neither file is read by. Some are alike, and some are near one that is read.
@@ -187,9 +190,10 @@ table Heading | text: Str {
 
 test "other columns change nothing, whatever they're called and wherever they are" (
   layout: Layout,
-  span: Span,
+  readable: Readable,
   others: List<(u8, Heading, Words)>,
 ) {
+  span = readable.span
   var header: List<Text> = ["satellite", "rise", "set", "start", "end"]
   var row: List<Text> = ["ISS", "{span.start}", "{span.end}", "{span.start}", "{span.end}"]
   for (position, heading, words) in others {
@@ -219,6 +223,8 @@ test "a bad row is refused wherever it is, and not skipped" {
 test "a refusal says what's wrong" {
   expect refusal_of("start,end\n5,4") == "line 2: the outage ends before it starts"
   expect refusal_of("start,end\n5,noon") == "end: must be a whole number, on line 2"
+  expect refusal_of("start,end\n-9223372036854775809,4")
+    == "start: must be a whole number, on line 2"
   expect refusal_of("start,end\n ,4") == "start: is empty, but must be a whole number, on line 2"
 }
 

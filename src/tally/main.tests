@@ -126,7 +126,7 @@ fn run_with_outages(outages: Str) -> CommandResult {
 
 fn late_time(file: Str, column: Str) -> CommandResult {
   hint = "times are seconds, and this one may be milliseconds"
-  refusal("{file}: {column}: is after the year 9999, on line 2 ({hint})")
+  refusal("{file}: {column}: is after the year 9999 ({hint}), on line 2")
 }
 
 test "outages in milliseconds are refused, and not ignored" with scenarios {
@@ -209,6 +209,11 @@ fn expect_model_tables(first: Day, passes: [Row], outages: [Row], minimum: Int) 
   }
 
   ran = run_command("passes --outages outages --week {first.text()} --minimum {minimum}")
+  if (passes + outages).any(row => row.is_too_late(first)) {
+    expect ran.exit_code == 2 and ran.stdout.is_empty() and ran.stderr.contains("milliseconds")
+    return
+  }
+
   expect ran.exit_code == 0 and ran.stderr.is_empty()
   expect ran.stdout.lines().map(line => line.words().list().join(" "))
     == model.tables(first, passes, outages, minimum)
@@ -246,6 +251,12 @@ test "the tables match the model wherever a month or a year ends in the week" wi
       expect_model_tables(first, passes, outages, 100)
     }
   })
+}
+
+test "the last week matches the model, with a pass up to the end of 9999 or past it"
+    with scenarios {
+  passes = [Row { satellite: "ISS", start: 6 * day, end: each(8 * day - 1, 8 * day) }]
+  with_tool(() => expect_model_tables(Day { year: 9999, month: 12, day: 24 }, passes, [], 100))
 }
 
 // A time from the day before the week to the day after it. Generated offsets are often small, so

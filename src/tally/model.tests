@@ -50,6 +50,11 @@ fn timestamp(first: Day, second_of_week: Int) -> Text {
   "{first.plus(second_of_week / day).text()}T{clock.join(":")}Z"
 }
 
+// Whether the row has a time after the year 9999. Its times are seconds from the start of the week.
+pub fn Row.is_too_late(self, first: Day) -> Bool {
+  first.midnight() + max(@start, @end) >= Day { year: 10_000, month: 1, day: 1 }.midnight()
+}
+
 // Returns the lines of the tables, with one space between cells. The rows' times are seconds from
 // the start of the week.
 pub fn tables(first: Day, passes: [Row], outages: [Row], minimum: Int) -> List<Text> {
