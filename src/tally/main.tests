@@ -165,6 +165,53 @@ test "an outage with no end yet may last until the year 9999 ends, and no longer
   })
 }
 
+fn broken_cell(file: Str, line: Int) -> CommandResult {
+  advice = "look for a stray quote or put the cell on one line"
+  refusal("{file}: line {line}: a cell holds a line break, so {advice}")
+}
+
+test "ditto marks can't swallow an unfinished outage" with scenarios {
+  unfinished = each("1799056900", "unknown,unknown")
+  with_tool(() => {
+    expect run_with_outages("start,end,note\n1799020800,1799020860,\"\n{unfinished},\"\n")
+      == broken_cell("down", 2)
+  })
+}
+
+test "an honest note of two lines is refused too, by the line where its row begins" with scenarios {
+  lines = [
+    "start,end,note",
+    "1799020800,1799020860,ok",
+    `1799056900,1799057200,"new bolts`,
+    `then test"`,
+    "",
+  ]
+
+  with_tool(() => {
+    for line_end in ["\n", "\r\n"] {
+      expect run_with_outages(lines.join(line_end)) == broken_cell("down", 3)
+    }
+  })
+}
+
+test "a quoted note on one line is read, though the file has no last line break" with scenarios {
+  tables = """
+    Visible seconds, 2027-01-04 to 2027-01-10 (UTC)
+    satellite  Mon 04  Tue 05  Wed 06  Thu 07  Fri 08  Sat 09  Sun 10  total  passes  short
+    ISS           300       0       0       0       0       0       0    300       2      1
+
+    Merged passes (SHORT is under 120 seconds)
+    satellite  from                  to                    seconds
+    ISS        2027-01-04T10:00:00Z  2027-01-04T10:01:40Z      100  SHORT
+    ISS        2027-01-04T10:06:40Z  2027-01-04T10:10:00Z      200
+
+    """
+  row = `1799056900,1799057200,"bolts 1, 2, 3 for the 12"" dish"`
+  with_tool(() => {
+    expect run_with_outages("start,end,note\r\n{row}") == CommandResult { stdout: tables }
+  })
+}
+
 test "a wrong option is refused" with scenarios {
   with_tool(() => {
     expect run_command("passes --week 2027-01-04 --minimum -1")
