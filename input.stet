@@ -49,6 +49,9 @@ pub fn read_passes(text: Str) -> List<Pass> fails BadLine | csv.ParseError | csv
   // **No pass is lost, made up, moved or given to another satellite.**
   claim if succeeds { lists_passes(text, result) }
 
+  // **No line is hidden in another row's cell.**
+  claim if succeeds { has_one_line_rows(text) }
+
   // **No satellite gets a second row under a name that looks the same.**
   claim if succeeds { are_told_apart(result) }
 
@@ -88,6 +91,9 @@ pub fn read_passes(text: Str) -> List<Pass> fails BadLine | csv.ParseError | csv
 pub fn read_outages(text: Str) -> List<Span> fails BadLine | csv.ParseError | csv.RecordError {
   // **No outage is lost, made up or moved.**
   claim if succeeds { lists_outages(text, result) }
+
+  // **No line is hidden in another row's cell.**
+  claim if succeeds { has_one_line_rows(text) }
 
   // **No outage has a time after the year 9999,** as one in milliseconds would.
   claim if succeeds {
@@ -287,6 +293,17 @@ spec fn are_told_apart(passes: [Pass]) -> Bool {
     appearance(pass.satellite) != "" and every other in passes {
       appearance(other.satellite) != appearance(pass.satellite) or other.satellite == pass.satellite
     }
+  }
+}
+
+// Whether no cell holds a line break, in any column, in the header or below it.
+spec fn has_one_line_rows(text: Str) -> Bool {
+  every row in rows_of(text) { is_one_line(row) }
+}
+
+spec fn is_one_line(row: [List<u8>]) -> Bool {
+  every cell in row {
+    every byte in cell { byte != '\n' and byte != '\r' }
   }
 }
 

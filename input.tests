@@ -143,7 +143,7 @@ fn Layout.line(self, cells: [Text]) -> Text {
   var ordered = List.filled_by(cells.size, at => cells[(first + at) % cells.size])
   if @is_reversed { ordered.reverse() }
   for edit text in ordered {
-    if @is_quoted or text.bytes.any(byte => byte is ',' | '"' | '\n') {
+    if @is_quoted or text.bytes.any(byte => byte is ',' | '"' | '\n' | '\r') {
       text = "\"{text.replace("\"", "\"\"")}\""
     }
   }
@@ -290,6 +290,64 @@ test "two stray quotes in a column never cost a row, whatever is between them" (
 }
 
 fn with_quotes(file: Str) -> Text { file.replace("<", "\"").replace(">", "\"") }
+
+// Lines to go under a header of three columns, whose last two are times.
+table Line     | text: Str {
+  plain        | "ISS,1,2"
+  quoted       | `"the 12"" dish, 3,4","5",6`
+  empty        | ""
+  ditto        | `",7,8`
+  opens        | `"storm,9,10`
+  closes       | `dish",11,12`
+  opens_a_time | `ISS,13,"14`
+  only_a_quote | `"`
+  unfinished   | "ISS,15"
+  no_digits    | "ISS,unknown,unknown"
+}
+
+fn outages_in(lines: [Text], line_end: Str) -> List<Span>? {
+  read_outages("cause,start,end{line_end}{lines.join(line_end)}") catch _ { return none }
+}
+
+fn passes_in(lines: [Text], line_end: Str) -> List<Pass>? {
+  read_passes("satellite,rise,set{line_end}{lines.join(line_end)}") catch _ { return none }
+}
+
+// A line that's alone has no other to swallow, or to be swallowed by.
+test "each line that isn't empty is read as it would be alone, or else the file is refused" {
+  line_end = each("\n", "\r\n")
+  lines: List<Text> = [each(Line.all).text, each(Line.all).text, each(Line.all).text]
+  rows = lines.filter(line => not line.is_empty())
+  outages = rows.filter_map(row => outages_in([row], line_end)?.first())
+  passes = rows.filter_map(row => passes_in([row], line_end)?.first())
+  expect outages_in(lines, line_end) == if outages.size == rows.size { outages } else { none }
+  expect passes_in(lines, line_end) == if passes.size == rows.size { passes } else { none }
+}
+
+fn broken_cell(line: Int) -> Text {
+  "line {line}: a cell holds a line break, so look for a stray quote or put the cell on one line"
+}
+
+test "a line break in any cell is refused, by the line where its row begins" (
+  layout: Layout,
+  row: u8,
+  column: u8,
+  position: u8,
+) {
+  var rows: List<List<Text>> = [
+    ["satellite", "rise", "set", "start", "end", "note"],
+    ["ISS", "10", "20", "30", "40", "wind"],
+    ["ISS", "50", "60", "70", "80", ""],
+  ]
+
+  at = Int(row) % rows.size
+  edit cell = rows[at][Int(column) % 6]
+  cell.insert(Int(position) % (cell.size + 1), each("\n", "\r", "\r\n"))
+  file = layout.file(rows[0], rows[1..])
+  line = 1 + at * if layout.has_blank_lines { 2 } else { 1 }
+  expect refusal_of(file) == broken_cell(line)
+  expect refusal_of_passes(file) == broken_cell(line)
+}
 
 test "a note may have several lines, or several numbers" {
   note = each(
