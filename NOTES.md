@@ -15,10 +15,6 @@
 - **Should names that look the same be merged?** A file that has both `ISS` and `ISS` with an invisible
   mark is refused, since to merge them would be a guess. Names that differ in case, or by a letter
   or a dash that resembles another, are two satellites, and seconds that both have are in both rows.
-- **Should a cell be allowed several lines at all?** It is, since spreadsheets export such notes,
-  unless it seems to hold a row (see below). That's a guess, which refuses an honest note such as two
-  ticket numbers on their own lines, and misses a swallowed line that's short and has no whole times,
-  or has no digit. Refusing them all would be simpler, and would miss nothing.
 
 ## Rules that must always hold
 1. A satellite's pass durations add up exactly to its weekly total, and so do its daily totals.
@@ -30,7 +26,8 @@
    the two days.
 6. A pass is flagged if it's shorter than the minimum, and only then.
 7. A week begins at its date's midnight, and ends at the second that the next week begins.
-8. Each row of a file becomes exactly one pass or outage, or else the whole file is refused.
+8. Every line below the header that isn't empty becomes exactly one pass or outage, or else the whole
+   file is refused.
 9. The printed tables say what the library counted, under the right satellite and the right date.
 10. No two satellites in a file have names that differ only by invisible characters.
 11. No file is accepted with a time after the year 9999.
@@ -53,10 +50,8 @@
   characters is blank. `tally` itself takes any names.
 - A file needs its header even if it has no rows. Columns may be in any order and any case, and others
   are ignored, even if they share a name. Two with the name of a column that's read are refused.
-- A quoted cell may have several lines, unless it seems to hold a row that two stray quotes have
-  swallowed. So it's refused if two or more of its pieces between commas and line breaks are whole
-  numbers. It's also refused if its row's first line has as many commas as the header, and a later
-  line has as many and a digit.
+- A line break in a cell is reported before anything else that's wrong with its row, by the line where
+  that row begins.
 - A time may be written with a sign, or with a point and zeros, as in `+50.0`. Nothing is rounded, so
   `50.5` and `1.79931E+09` are refused.
 - `--minimum` has no default, since only the station knows what it can use. 0 flags nothing.

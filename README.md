@@ -30,6 +30,10 @@ A file is refused if any of its times is later than 253402300799, the last secon
 since that time may be in milliseconds. Use 253402300799 for "no end yet". Milliseconds from before
 1978-01-12 are small enough that they may pass for seconds.
 
+Each cell has to be on one line. A file is refused if any cell holds a line break (LF or CR), even in
+the header or in a column that isn't read, since two stray quotes could hide an outage there. So an
+honest note of several lines is refused too. Quoted cells on one line are fine.
+
 It exits with 0 when it has printed the tables, with 2 for a wrong option or file, and with 3 if the
 output couldn't be written. A closed pipe, as with `| head`, ends it quietly with 141.
 
@@ -73,8 +77,9 @@ Around that answer:
 - **The week.** It begins at its date's midnight UTC, lasts seven days, and ends at the second that
   the next week begins. Only a date after 9999-12-24 has no week.
 - **The files.** If a file is accepted, each row below its header becomes exactly one pass or outage,
-  with the times and the name that are in that row's columns. None of those times is after the year
-  9999. No two of its names look the same, though what counts as looking the same is only tested.
+  with the times and the name that are in that row's columns. No cell holds a line break, so no row
+  hides another line. No time is after the year 9999. No two of its names look the same, though what
+  counts as looking the same is only tested.
 - **The tables' cells.** The totals have one row for each satellite, whose numbers are the seconds
   that count on each day and in the week, and its counts of passes and short passes. The other table
   has one row for each merged pass, with its satellite, its times and its length, and with SHORT
@@ -91,7 +96,8 @@ a time is written. They can't know that a file is complete, or that its times ar
 ## What's only tested
 - That a good file is accepted, and what a bad one is refused with. Generated files of many rows are
   read back, in any order of columns, quoting and line endings, and with any other columns.
-- That a row which two stray quotes have swallowed is noticed. To the proof it's part of a cell.
+- That the rows which the proofs speak of are the file's lines, less the empty ones. Files of good,
+  empty and stray-quoted lines are compared with reading each line alone.
 - Which names look the same: those that differ only by invisible characters, by spaces or by how an
   accent is encoded. This is checked as a file is read, so `tally` itself takes any two names as two.
 - Reading the options from the command line, and exiting with 2 for a wrong one.

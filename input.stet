@@ -10,7 +10,6 @@ import unicode
 import ./tally { Pass }
 import ./spans { Span }
 
-const cell_ends = ascii_set(",\n")
 const line_ends = ascii_set("\r\n")
 
 // The last second of the year 9999. Any time since 1978-01-12 is larger if it's in milliseconds.
@@ -26,7 +25,7 @@ pub type Problem =
   | looks_like_line(Int)
   | sets_before_rise
   | ends_before_start
-  | row_in_quotes
+  | line_break_in_cell
 
 pub BadLine is Shown {
   fn text(self) -> Text {
@@ -37,7 +36,8 @@ pub BadLine is Shown {
         "the name looks like the one on line {first}, but its characters differ"
       :sets_before_rise => "the pass sets before it rises"
       :ends_before_start => "the outage ends before it starts"
-      :row_in_quotes => "a quoted cell seems to hold a row, so look for a stray quote"
+      :line_break_in_cell =>
+        "a cell holds a line break, so look for a stray quote or put the cell on one line"
     }
 
     "line {@line}: {reason}"
@@ -68,6 +68,7 @@ pub fn read_passes(text: Str) -> List<Pass> fails BadLine | csv.ParseError | csv
   set_column = find_column(reader, "set")
   while reader.next() {
     invariant is_after(reader, rows, passes.size)
+    invariant every at in 0..passes.size + 1 { is_one_line(rows[at]) }
     invariant every at, pass in passes { is_pass(rows[0], rows[at + 1], pass) }
     invariant every pass in passes { names.accepted.has(pass.satellite) }
 
@@ -107,6 +108,7 @@ pub fn read_outages(text: Str) -> List<Span> fails BadLine | csv.ParseError | cs
   end_column = find_column(reader, "end")
   while reader.next() {
     invariant is_after(reader, rows, outages.size)
+    invariant every at in 0..outages.size + 1 { is_one_line(rows[at]) }
 
     // The outages so far are the rows so far.
     invariant every at, outage in outages { is_outage(rows[0], rows[at + 1], outage) }
@@ -131,12 +133,13 @@ fn open(text: Str) -> csv.Reader {
   spec rows = rows_of(text)
   claim if succeeds and result.row.size > 0 {
     is_after(result, rows, 0)
+      and is_one_line(rows[0])
       and result.row.size == rows[0].size
       and every at, heading in result.row { heading.bytes == rows[0][at] }
   }
 
   var reader = csv.reader(text, ',')
-  if reader.next() { check_quotes(reader.row, reader.line) }
+  if reader.next() { check_one_line(reader) }
   reader
 }
 
@@ -159,43 +162,25 @@ fn find_column(reader: csv.Reader, name: Str) -> Column {
 
 fn check_row(reader: csv.Reader, width: Int) {
   claim if succeeds { reader.row.size == width }
+  claim if succeeds {
+    every cell in reader.row { has_no_break(cell.bytes) }
+  }
 
+  // This comes first, since a stray quote often changes the number of cells too.
+  check_one_line(reader)
   if reader.row.size != width {
     fail csv.ParseError { line: reader.line, kind: :wrong_cell_count }
   }
-
-  check_quotes(reader.row, reader.line)
 }
 
-// Two stray quotes, such as ditto marks, make one valid cell of the lines between them, and a row
-// would be lost in it. Either its times or its commas give that row away.
-fn check_quotes(cells: [Text], line: Int) {
-  has_line_break = cells.any(text => text.find_in(line_ends) is not none)
-  if has_line_break and (cells.any(text => hides_two_times(text)) or has_two_full_lines(cells)) {
-    fail BadLine { line, problem: :row_in_quotes }
+// Two stray quotes, such as ditto marks, make one valid cell of the lines between them, and those
+// lines would be lost. Nothing tells that cell from an honest note, so both are refused.
+fn check_one_line(reader: csv.Reader) {
+  claim succeeds == every cell in reader.row { has_no_break(cell.bytes) }
+
+  if reader.row.any(cell => cell.find_in(line_ends) is not none) {
+    fail BadLine { line: reader.line, problem: :line_break_in_cell }
   }
-}
-
-fn hides_two_times(cell: Str) -> Bool {
-  cell.has('\n') and cell.split_in(cell_ends).count(part => is_whole_number(part)) >= 2
-}
-
-fn is_whole_number(text: Str) -> Bool {
-  _ = parse_time(text) catch e { return e is :too_late }
-  true
-}
-
-// Whether the row's first line and a later one would each have a cell for every column, if there
-// were no quotes. The later one needs a digit, since prose has commas too.
-fn has_two_full_lines(cells: [Text]) -> Bool {
-  unquoted = cells.join(",")
-  lines = unquoted.split_in(line_ends).list()
-  commas = cells.size - 1
-  lines.size >= 2
-    and lines[0].count(",") >= commas
-    and lines[1..].any(
-      line => line.count(",") >= commas and line.bytes.any(byte => byte.is_digit())
-    )
 }
 
 // The satellites' names so far. `accepted` saves working out a name's appearance on every row.
@@ -302,9 +287,11 @@ spec fn has_one_line_rows(text: Str) -> Bool {
 }
 
 spec fn is_one_line(row: [List<u8>]) -> Bool {
-  every cell in row {
-    every byte in cell { byte != '\n' and byte != '\r' }
-  }
+  every cell in row { has_no_break(cell) }
+}
+
+spec fn has_no_break(cell: [u8]) -> Bool {
+  every byte in cell { byte != '\n' and byte != '\r' }
 }
 
 // Whether neither of the span's times is later than the last second of the year 9999.

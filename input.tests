@@ -133,7 +133,6 @@ table Words   | text: Str {
   comma       | "Aqua, EOS"
   quote       | `the "big" dish`
   comment     | "# 5"
-  two_lines   | "storm,\nwind"
   heading     | "start"
   other_bytes | "Ñusat"
 }
@@ -239,24 +238,24 @@ test "stray quotes can't swallow an outage" {
     ("start,end,\"note\n1,,dish 12\"\n", 1),
     ("start,end,note,by\n1,2,\"\n3,4,\",Ann\n", 2),
     ("start,end,note\n1,2,\"\r3,4,\"\n", 2),
+    ("start,end,note\n1,2,\"\n3,\",Ann\n", 2),
   )
 
-  expect refusal_of(text)
-    == "line {line}: a quoted cell seems to hold a row, so look for a stray quote"
+  expect refusal_of(text) == broken_cell(line)
 }
 
 test "stray quotes can't hide an outage that would be refused" {
   times = each("3,", "3.5,4.5", "2027-01-07 09:00,2027-01-07 09:10")
   expect read_outages("start,end,note\n1,2,\"\n{times},\"\n") fails BadLine {
     line: 2,
-    problem: :row_in_quotes,
+    problem: :line_break_in_cell,
   }
 }
 
 test "stray quotes can't swallow a pass" {
   expect read_passes("satellite,rise,set\nISS,1,2\n\",3,4\n\",5,6\n") fails BadLine {
     line: 3,
-    problem: :row_in_quotes,
+    problem: :line_break_in_cell,
   }
 }
 
@@ -285,8 +284,8 @@ test "two stray quotes in a column never cost a row, whatever is between them" (
   unquoted = Layout { ..layout, is_quoted: false }
   outages = unquoted.file(["cause", "start", "end", "note"], rows)
   passes = unquoted.file(["satellite", "rise", "set", "note"], rows)
-  expect read_outages(with_quotes(outages)) fails BadLine { problem: :row_in_quotes, .. }
-  expect read_passes(with_quotes(passes)) fails BadLine { problem: :row_in_quotes, .. }
+  expect read_outages(with_quotes(outages)) fails BadLine { problem: :line_break_in_cell, .. }
+  expect read_passes(with_quotes(passes)) fails BadLine { problem: :line_break_in_cell, .. }
 }
 
 fn with_quotes(file: Str) -> Text { file.replace("<", "\"").replace(">", "\"") }
@@ -349,14 +348,16 @@ test "a line break in any cell is refused, by the line where its row begins" (
   expect refusal_of_passes(file) == broken_cell(line)
 }
 
-test "a note may have several lines, or several numbers" {
+test "a note may have several numbers, but not several lines" {
+  expect read_outages("start,end,note\n1,2,\"dishes 1, 2, 3\"\n") == [Span { start: 1, end: 2 }]
   note = each(
+    "storm,\nwind",
     "storm, wind,\nand 2 or 3 hours of hail",
-    "dishes 1, 2, 3",
     "ticket\n4711",
     "storm\nwind, hail, rain",
   )
-  expect read_outages("start,end,note\n1,2,\"{note}\"\n") == [Span { start: 1, end: 2 }]
+
+  expect refusal_of("start,end,note\n1,2,\"{note}\"\n") == broken_cell(2)
 }
 
 // Pieces of a name, and what a person sees of each in the tables.
