@@ -50,8 +50,9 @@
   characters is blank. `tally` itself takes any names.
 - A file needs its header even if it has no rows. Columns may be in any order and any case, and others
   are ignored, even if they share a name. Two with the name of a column that's read are refused.
-- A line break in a cell is reported before anything else that's wrong with its row, by the line where
-  that row begins.
+- A line break in a quoted cell is reported by the line where its row begins, even if that row has
+  wrong times, too many or too few cells, or a wrong quote on a later line. A quote that's never
+  closed, or a lone CR outside quotes, is refused with a message of its own.
 - A time may be written with a sign, or with a point and zeros, as in `+50.0`. Nothing is rounded, so
   `50.5` and `1.79931E+09` are refused.
 - `--minimum` has no default, since only the station knows what it can use. 0 flags nothing.

@@ -66,7 +66,7 @@ pub fn read_passes(text: Str) -> List<Pass> fails BadLine | csv.ParseError | csv
   satellite_column = find_column(reader, "satellite")
   rise_column = find_column(reader, "rise")
   set_column = find_column(reader, "set")
-  while reader.next() {
+  while next_row(edit reader) {
     invariant is_after(reader, rows, passes.size)
     invariant every at in 0..passes.size + 1 { is_one_line(rows[at]) }
     invariant every at, pass in passes { is_pass(rows[0], rows[at + 1], pass) }
@@ -106,7 +106,7 @@ pub fn read_outages(text: Str) -> List<Span> fails BadLine | csv.ParseError | cs
   width = reader.row.size
   start_column = find_column(reader, "start")
   end_column = find_column(reader, "end")
-  while reader.next() {
+  while next_row(edit reader) {
     invariant is_after(reader, rows, outages.size)
     invariant every at in 0..outages.size + 1 { is_one_line(rows[at]) }
 
@@ -139,8 +139,32 @@ fn open(text: Str) -> csv.Reader {
   }
 
   var reader = csv.reader(text, ',')
-  if reader.next() { check_one_line(reader) }
+  _ = next_row(edit reader)
   reader
+}
+
+// Reads a row, which has to be on one line, or returns false if none is left. Two stray quotes,
+// such as ditto marks, make one valid cell of the lines between them, and those lines would be
+// lost. Nothing tells that cell from an honest note, so both are refused.
+fn next_row(edit reader: csv.Reader) -> Bool {
+  claim if succeeds and result {
+    every cell in reader.row { has_no_break(cell.bytes) }
+  }
+
+  has_row = reader.next() catch e {
+    // Only a line break in a cell can take a row past the line where it begins.
+    if e.line > reader.line {
+      fail BadLine { line: reader.line, problem: :line_break_in_cell }
+    }
+
+    fail e
+  }
+
+  if has_row and reader.row.any(cell => cell.find_in(line_ends) is not none) {
+    fail BadLine { line: reader.line, problem: :line_break_in_cell }
+  }
+
+  has_row
 }
 
 // Finds a column in the header, which has to be the reader's row. A second column of that name is
@@ -162,24 +186,9 @@ fn find_column(reader: csv.Reader, name: Str) -> Column {
 
 fn check_row(reader: csv.Reader, width: Int) {
   claim if succeeds { reader.row.size == width }
-  claim if succeeds {
-    every cell in reader.row { has_no_break(cell.bytes) }
-  }
 
-  // This comes first, since a stray quote often changes the number of cells too.
-  check_one_line(reader)
   if reader.row.size != width {
     fail csv.ParseError { line: reader.line, kind: :wrong_cell_count }
-  }
-}
-
-// Two stray quotes, such as ditto marks, make one valid cell of the lines between them, and those
-// lines would be lost. Nothing tells that cell from an honest note, so both are refused.
-fn check_one_line(reader: csv.Reader) {
-  claim succeeds == every cell in reader.row { has_no_break(cell.bytes) }
-
-  if reader.row.any(cell => cell.find_in(line_ends) is not none) {
-    fail BadLine { line: reader.line, problem: :line_break_in_cell }
   }
 }
 

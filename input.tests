@@ -244,6 +244,29 @@ test "stray quotes can't swallow an outage" {
   expect refusal_of(text) == broken_cell(line)
 }
 
+// These aren't valid CSV, but that only shows some lines below the stray quote.
+test "a stray quote is reported where it is, and not at a good line that closes it" {
+  (text, line) = each(
+    ("start,end,note\n\n1,2,\"\n3,4,wind\n5,6,\"wind, hail\"\n", 3),
+    ("start,end,\"note\r\n1,2,\"wind, hail\"\r\n", 1),
+    ("start,end,note,by\n1,2,\"new\nbolts\",\"Ann\n", 2),
+  )
+
+  expect refusal_of(text) == broken_cell(line)
+}
+
+test "a wrong quote or CR on a row's first line is reported as that" {
+  (note, expected) = each(
+    ("12\" dish", csv.ErrorKind.bare_quote),
+    ("\"big\" dish", csv.ErrorKind.text_after_quote),
+    ("\"storm", csv.ErrorKind.unclosed_quote),
+    ("storm\rwind", csv.ErrorKind.bare_cr),
+  )
+
+  expect refusal_of("start,end,note\n1,2,ok\n\n3,4,{note}\n5,6,ok\n")
+    == "{csv.ParseError { line: 4, kind: expected }}"
+}
+
 test "stray quotes can't hide an outage that would be refused" {
   times = each("3,", "3.5,4.5", "2027-01-07 09:00,2027-01-07 09:10")
   expect read_outages("start,end,note\n1,2,\"\n{times},\"\n") fails BadLine {
