@@ -77,9 +77,10 @@ Around that answer:
 - **The week.** It begins at its date's midnight UTC, lasts seven days, and ends at the second that
   the next week begins. Only a date after 9999-12-24 has no week.
 - **The files.** If a file is accepted, each row below its header becomes exactly one pass or outage,
-  with the times and the name that are in that row's columns. No cell holds a line break, so no row
-  hides another line. No time is after the year 9999. No two of its names look the same, though what
-  counts as looking the same is only tested.
+  with the times and the name that are in that row's columns, and no second column has the heading
+  of one of those. No cell holds a line break, so no row hides another line. No time is after the
+  year 9999. No two of its names look the same, though what counts as looking the same is only
+  tested.
 - **The tables' cells.** The totals have one row for each satellite, whose numbers are the seconds
   that count on each day and in the week, and its counts of passes and short passes. The other table
   has one row for each merged pass, with its satellite, its times and its length, and with SHORT

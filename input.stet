@@ -52,6 +52,11 @@ pub fn read_passes(text: Str) -> List<Pass> fails BadLine | csv.ParseError | csv
   // **No line is hidden in another row's cell.**
   claim if succeeds { has_one_line_rows(text) }
 
+  // **No column is picked from two that could be meant.**
+  claim if succeeds {
+    never_repeats(text, "satellite") and never_repeats(text, "rise") and never_repeats(text, "set")
+  }
+
   // **No satellite gets a second row under a name that looks the same.**
   claim if succeeds { are_told_apart(result) }
 
@@ -95,6 +100,9 @@ pub fn read_outages(text: Str) -> List<Span> fails BadLine | csv.ParseError | cs
 
   // **No line is hidden in another row's cell.**
   claim if succeeds { has_one_line_rows(text) }
+
+  // **No column is picked from two that could be meant.**
+  claim if succeeds { never_repeats(text, "start") and never_repeats(text, "end") }
 
   // **No outage has a time after the year 9999,** as one in milliseconds would.
   claim if succeeds {
@@ -172,6 +180,10 @@ fn next_row(edit reader: csv.Reader) -> Bool {
 fn find_column(reader: csv.Reader, name: Str) -> Column {
   claim if succeeds {
     result.at < reader.row.size and is_called(reader.row[result.at], name)
+  }
+
+  claim if succeeds {
+    every at, heading in reader.row { not is_called(heading, name) or at == result.at }
   }
 
   headings = reader.row.map(heading => heading.trim().lower_ascii())
@@ -301,6 +313,16 @@ spec fn is_one_line(row: [List<u8>]) -> Bool {
 
 spec fn has_no_break(cell: [u8]) -> Bool {
   every byte in cell { byte != '\n' and byte != '\r' }
+}
+
+// Whether the file has a header, in which no two columns are called `name`.
+spec fn never_repeats(text: Str, name: Str) -> Bool {
+  header = rows_of(text).first() else return false
+  every j in 0..header.size {
+    every i in 0..j {
+      not (is_called(header[i], name) and is_called(header[j], name))
+    }
+  }
 }
 
 // Whether neither of the span's times is later than the last second of the year 9999.

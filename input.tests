@@ -61,6 +61,20 @@ test "a second column of the same name is refused, since either could be meant" 
   }
 }
 
+test "a column that's read can't be repeated, wherever the two stand" {
+  name = each("satellite", "rise", "set", "start", "end")
+  var header: List<Text> = ["satellite", "rise", "set", "start", "end", "note"]
+  header.retain(heading => heading != name)
+  header.insert(each(0..=5), name)
+  header.insert(each(0..=6), each("{name}", " {name.upper_ascii()}"))
+
+  file = "{header.join(",")}\n1,1,1,1,1,1,1\n"
+  repeated = "{csv.ParseError { line: 1, kind: :duplicate_column }}"
+  is_of_outages = name is "start" | "end"
+  expect refusal_of(file) == if is_of_outages { repeated } else { none }
+  expect refusal_of_passes(file) == if is_of_outages { none } else { repeated }
+}
+
 test "columns that aren't read may share a name" {
   expect read_passes("satellite,rise,azimuth,set,azimuth\nISS,10,45,20,200\n")
     == [pass_of("ISS", 10, 20)]

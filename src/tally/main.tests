@@ -1,4 +1,5 @@
 // These tests run the real main on a simulated machine.
+import csv
 import server/scenarios { CommandResult, run_command, write_file }
 import ./model { Day, Row }
 
@@ -209,6 +210,13 @@ test "a quoted note on one line is read, though the file has no last line break"
   row = `1799056900,1799057200,"bolts 1, 2, 3 for the 12"" dish"`
   with_tool(() => {
     expect run_with_outages("start,end,note\r\n{row}") == CommandResult { stdout: tables }
+  })
+}
+
+test "a second end is refused, though another column follows it" with scenarios {
+  with_tool(() => {
+    expect run_with_outages("start,end,end,note\n1799056900,1799057000,1799057200,overran\n")
+      == refusal("down: {csv.ParseError { line: 1, kind: :duplicate_column }}")
   })
 }
 
