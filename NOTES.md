@@ -1,20 +1,7 @@
 # Notes
 
 ## Open questions
-- **Should a file have to end with a line break?** It needn't, as CSV allows, so one that's cut short
-  in its last cell may be accepted. `NOAA 19` can then become `NOAA 1`, and a rise in the last column
-  can move back to 1970, which counts all of the week up to the set. A file that's cut between two
-  rows can't be noticed either way.
-- **Is midnight UTC?** The spec names no time zone. Times are taken as Unix seconds, and a week as
-  seven UTC days from any date. A station that bills by local days would need a zone.
-- **Is a pass short if only the week's edge makes it so?** It's flagged, since it's judged by what's
-  left of it in this week, though it may have been long enough to use.
-- **Do short passes count in the totals?** They do: the spec only asks to flag them.
-- **Do two satellites that are in view at once both count?** They do, though one antenna can't serve
-  both. So there's no total over all satellites, which would look like antenna time and not be.
-- **Should names that look the same be merged?** A file that has both `ISS` and `ISS` with an invisible
-  mark is refused, since to merge them would be a guess. Names that differ in case, or by a letter
-  or a dash that resembles another, are two satellites, and seconds that both have are in both rows.
+None.
 
 ## Rules that must always hold
 1. A satellite's pass durations add up exactly to its weekly total, and so do its daily totals.
@@ -36,6 +23,10 @@
 - Passes that touch, where one sets at the second that the next rises, merge into one.
 - An outage in the middle of a pass leaves two passes, and each is judged by its own length. Midnight
   splits only the daily totals, and the pass stays whole.
+- A pass is judged by what's left of it in this week, even if only the week's edge makes it short.
+- Short passes count in the totals.
+- Satellites that are in view at once each count their visible seconds. So there's no total over all
+  satellites, which would look like antenna time and not be.
 - A pass or an outage of no length is accepted and changes no total. One that ends before it starts is
   refused, as is a blank satellite name. The first bad line stops the run, and no table is printed.
 - A time may be any 64-bit number up to the end of the year 9999, however far from the week. So a
@@ -44,7 +35,8 @@
   too large for 64 bits. That comes before any complaint that its row ends before it starts.
 - A satellite whose passes all come to nothing is listed with zeros.
 - Names are compared exactly, apart from white space at their ends, so `ISS` and `iss` are two
-  satellites. The tables list them in the order of their bytes.
+  satellites, as are names that differ by a look-alike letter or dash. The tables list them in the
+  order of their bytes.
 - A file is refused if two of its names differ only by invisible or control characters, by the kind or
   number of spaces between words, or by how an accent is encoded. A name of only invisible or control
   characters is blank. `tally` itself takes any names.

@@ -34,6 +34,9 @@ Each cell has to be on one line. A file is refused if any cell holds a line brea
 the header or in a column that isn't read, since two stray quotes could hide an outage there. So an
 honest note of several lines is refused too. Quoted cells on one line are fine.
 
+A file needn't end with a line break, so **one that was cut short may be accepted**. Its last rows
+are then missing, and its last cell may be wrong, as when `NOAA 19` becomes `NOAA 1`.
+
 It exits with 0 when it has printed the tables, with 2 for a wrong option or file, and with 3 if the
 output couldn't be written. A closed pipe, as with `| head`, ends it quietly with 141.
 
