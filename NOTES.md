@@ -13,11 +13,19 @@ None.
    the two days.
 6. A pass is flagged if it's shorter than the minimum, and only then.
 7. A week begins at its date's midnight, and ends at the second that the next week begins.
-8. Every line below the header that isn't empty becomes exactly one pass or outage, or else the whole
-   file is refused.
+8. Every line below the header that isn't empty becomes exactly one pass, outage or priority, or else
+   the whole file is refused.
 9. The printed tables say what the library counted, under the right satellite and the right date.
 10. No two satellites in a file have names that differ only by invisible characters.
 11. No file is accepted with a time after the year 9999.
+12. The antenna never serves two satellites at once, and always has its whole turnaround between two
+    different ones.
+13. Every booked second counts as visible for its satellite, and no booking is empty or shorter than
+    the minimum.
+14. A satellite's bookings add up exactly to `booked`, and so do its days. `booked`, `unusable` and
+    `displaced` add up to `visible`.
+15. No usable time goes unsold: no further booking would fit.
+16. A satellite's bookings never depend on the passes of one with a larger priority number.
 
 ## Other rules
 - Passes that touch, where one sets at the second that the next rises, merge into one.
@@ -25,8 +33,8 @@ None.
   splits only the daily totals, and the pass stays whole.
 - A pass is judged by what's left of it in this week, even if only the week's edge makes it short.
 - Short passes count in the totals.
-- Satellites that are in view at once each count their visible seconds. So there's no total over all
-  satellites, which would look like antenna time and not be.
+- Satellites that are in view at once each count their visible seconds. So only the bookings have a
+  total over all satellites. One of visible seconds would look like antenna time and not be.
 - A pass or an outage of no length is accepted and changes no total. One that ends before it starts is
   refused, as is a blank satellite name. The first bad line stops the run, and no table is printed.
 - A time may be any 64-bit number up to the end of the year 9999, however far from the week. So a
@@ -45,8 +53,14 @@ None.
 - A line break in a quoted cell is reported by the line where its row begins, even if that row has
   wrong times, too many or too few cells, or a wrong quote on a later line. A quote that's never
   closed, or a lone CR outside quotes, is refused with a message of its own.
-- A time may be written with a sign, or with a point and zeros, as in `+50.0`. Nothing is rounded, so
-  `50.5` and `1.79931E+09` are refused.
+- A time or a priority may be written with a sign, or with a point and zeros, as in `+50.0`. Nothing
+  is rounded, so `50.5` and `1.79931E+09` are refused.
 - `--minimum` has no default, since only the station knows what it can use. 0 flags nothing.
 - An option that's given twice is refused.
 - The last week that can be asked for starts on 9999-12-24.
+- A priority or a turnaround may be as large as 9223372036854775807, the largest 64-bit number.
+- Every row of the priority file is checked, even one for a satellite that has no pass. A satellite
+  that's listed twice is refused at its second line, even if the two priorities agree.
+- A name in the priority file has to be exactly the pass file's. One that only looks the same doesn't
+  list that satellite.
+- The files are checked in the order passes, outages, priorities, and a missing satellite comes last.
