@@ -1,4 +1,5 @@
-// Reads passes and outages from CSV. Columns are found by name, and any others are ignored.
+// Reads passes, outages and priorities from CSV. Columns are found by name, and any others are
+// ignored.
 
 pub module
 
@@ -7,6 +8,7 @@ must only panic explicitly
 import csv
 import error
 import unicode
+import ./booking { Priority }
 import ./tally { Pass }
 import ./spans { Span }
 
@@ -26,6 +28,7 @@ pub type Problem =
   | sets_before_rise
   | ends_before_start
   | line_break_in_cell
+  | listed_on_line(Int)
 
 pub BadLine is Shown {
   fn text(self) -> Text {
@@ -38,6 +41,7 @@ pub BadLine is Shown {
       :ends_before_start => "the outage ends before it starts"
       :line_break_in_cell =>
         "a cell holds a line break, so look for a stray quote or put the cell on one line"
+      :listed_on_line(first) => "the satellite is already listed on line {first}"
     }
 
     "line {@line}: {reason}"
@@ -135,6 +139,28 @@ pub fn read_outages(text: Str) -> List<Span> fails BadLine | csv.ParseError | cs
   outages
 }
 
+// Reads the columns satellite and priority.
+pub fn read_priorities(text: Str) -> Map<Text, Priority>
+    fails BadLine | csv.ParseError | csv.RecordError {
+  var priorities = Map<Text, Priority>(), names = Names {}, reader = open(text)
+  width = reader.row.size
+  satellite_column = find_column(reader, "satellite")
+  priority_column = find_column(reader, "priority")
+  while next_row(edit reader) {
+    check_row(reader, width)
+    priority = read_priority(reader, priority_column)
+    satellite = unicode.trim(reader.row[satellite_column.at])
+    if priorities.has(satellite) {
+      fail BadLine { line: reader.line, problem: :listed_on_line(names.first_line(satellite)) }
+    }
+
+    names.accept(satellite, reader.line)
+    priorities[satellite] = priority
+  }
+
+  priorities
+}
+
 // Returns a reader whose row is the header, which has no cells if the file is empty.
 // `csv.named_reader` would refuse any heading that's repeated, even over columns that aren't read.
 fn open(text: Str) -> csv.Reader {
@@ -228,6 +254,12 @@ fn Names.accept(edit self, name: Str, line: Int) {
   @accepted.add(name)
 }
 
+fn Names.first_line(self, name: Str) -> Int {
+  proved require @accepted.has(name)
+
+  @by_appearance[appearance(name)].first_line
+}
+
 // What a person sees of a name. That leaves out invisible marks, the characters that the tables
 // print as U+FFFD, the kind and number of spaces between words, and how accents are encoded.
 fn appearance(name: Str) -> Text {
@@ -241,10 +273,12 @@ fn appearance(name: Str) -> Text {
   unicode.words(unicode.nfc(visible)).join(" ")
 }
 
-table BadTime | message: error.Sentence {
-  empty       | "is empty, but must be a whole number"
-  not_whole   | "must be a whole number"
-  too_late    | "is after the year 9999 (times are seconds, and this one may be milliseconds)"
+table BadNumber | message: error.Sentence {
+  empty         | "is empty, but must be a whole number"
+  not_whole     | "must be a whole number"
+  too_late      | "is after the year 9999 (times are seconds, and this one may be milliseconds)"
+  too_large     | "is too large for 64 bits"
+  below_one     | "must be 1 or more"
 }
 
 // `Reader.decode` would do this too, but a proof can't tell which number it returns.
@@ -259,23 +293,40 @@ fn read_time(reader: csv.Reader, column: Column) -> Int {
   }
 }
 
-// A spreadsheet may write 5 as 5.0.
+fn read_priority(reader: csv.Reader, column: Column) -> Priority {
+  require column.at < reader.row.size
+
+  parse_priority(reader.row[column.at]) catch e {
+    fail csv.RecordError { column: column.name, line: reader.line, message: e.message }
+  }
+}
+
 fn parse_time(text: Str) -> Int {
   claim if succeeds { spells(text.trim(), result) and result <= last_time }
 
-  if text.is_blank() { fail BadTime.empty }
+  time = parse_whole(text) catch :too_large { fail BadNumber.too_late }
+  if time > last_time { fail BadNumber.too_late }
+  time
+}
+
+fn parse_priority(text: Str) -> Priority {
+  Priority.of(parse_whole(text)) else fail BadNumber.below_one
+}
+
+// A spreadsheet may write 5 as 5.0.
+fn parse_whole(text: Str) -> Int {
+  claim if succeeds { spells(text.trim(), result) }
+
+  if text.is_blank() { fail BadNumber.empty }
   (whole, fraction) = text.trim().cut('.')
   if fraction is some(digits) and (digits.is_empty() or digits.bytes.any(digit => digit != '0')) {
-    fail BadTime.not_whole
+    fail BadNumber.not_whole
   }
 
-  time = whole.parse_int() catch e {
-    is_too_late = e is :too_large and not whole.starts_with("-")
-    fail if is_too_late { BadTime.too_late } else { BadTime.not_whole }
+  whole.parse_int() catch e {
+    is_too_large = e is :too_large and not whole.starts_with("-")
+    fail if is_too_large { BadNumber.too_large } else { BadNumber.not_whole }
   }
-
-  if time > last_time { fail BadTime.too_late }
-  time
 }
 
 // ## What a file says, for the claims

@@ -464,3 +464,70 @@ fn refusal_of_passes(passes: Str) -> Text? {
   _ = read_passes(passes) catch e { return "{e}" }
   none
 }
+
+fn refusal_of_priorities(priorities: Str) -> Text? {
+  _ = read_priorities(priorities) catch e { return "{e}" }
+  none
+}
+
+test "priorities read back, however the file is laid out" (
+  layout: Layout,
+  priorities: Map<Words, Priority>,
+) {
+  cells = priorities.map((name, priority) => {
+    row: List<Text> = [" {name.text}\u{a0}", "{priority}", "a note"]
+    row
+  })
+
+  expect read_priorities(layout.file(["Satellite", " PRIORITY", "note"], cells))
+      .map((name, priority) => "{name}={priority}")
+    == priorities.map((name, priority) => "{name.text}={priority}")
+}
+
+test "a priority is written as a time is, but may be any larger" {
+  (cell, priority) = each(
+    ("1", 1),
+    (" +07.00 ", 7),
+    ("{end_of_9999 + 1}", end_of_9999 + 1),
+    ("9223372036854775807", Int.max_value()),
+  )
+
+  expect read_priorities("satellite,priority\nISS,{cell}\n").get("ISS") == priority
+}
+
+test "a bad priority is refused by its line" {
+  (cell, message) = each(
+    ("0", "must be 1 or more"),
+    ("-1", "must be 1 or more"),
+    ("1.5", "must be a whole number"),
+    ("1E+3", "must be a whole number"),
+    ("", "is empty, but must be a whole number"),
+    ("9223372036854775808", "is too large for 64 bits"),
+  )
+
+  expect refusal_of_priorities("satellite,priority\nAqua,1\nISS,{cell}\n")
+    == "priority: {message}, on line 3"
+}
+
+test "a satellite can't be listed twice, even with one priority or under a look-alike name" {
+  (row, message) = each(
+    ("ISS,2", "the satellite is already listed on line 2"),
+    (" ISS ,1", "the satellite is already listed on line 2"),
+    ("ISS\u{200e},2", "the name looks like the one on line 2, but its characters differ"),
+  )
+
+  expect refusal_of_priorities("satellite,priority\nISS,1\niss,1\n{row}\n") == "line 4: {message}"
+}
+
+test "a file of priorities keeps the other files' rules on headings, cells and names" {
+  (text, message) = each(
+    ("", "line 1: the header has no column called satellite"),
+    ("satellite,rank\n", "line 1: the header has no column called priority"),
+    ("priority,satellite,Priority\n", "{csv.ParseError { line: 1, kind: :duplicate_column }}"),
+    ("satellite,priority\nISS\n", "{csv.ParseError { line: 2, kind: :wrong_cell_count }}"),
+    ("satellite,priority,note\nISS,1,\"\nAqua,2,\"\n", "{broken_cell(2)}"),
+    ("satellite,priority\n\u{200e},1\n", "line 2: the satellite has no name"),
+  )
+
+  expect refusal_of_priorities(text) == message
+}
