@@ -114,7 +114,7 @@ fn merge(passes: [Pass]) -> Timeline {
 }
 
 // Totals merged passes that have already been cut to the week.
-fn Coverage.of(week: Week, take passes: Timeline) -> Coverage {
+internal fn Coverage.of(week: Week, take passes: Timeline) -> Coverage {
   proved require every pass in passes.spans {
     week.span().start <= pass.start and pass.end <= week.span().end
   }
