@@ -1,4 +1,5 @@
 // Lays out a week's coverage as two tables: each satellite's totals, and then its merged passes.
+// A schedule has two of its own: each satellite's share, and then the bookings.
 
 pub module
 
@@ -6,8 +7,10 @@ must only panic explicitly
 
 import time { Date, Timestamp }
 import unicode { Align }
+import ./antenna { Booking }
+import ./booking { Schedule, Share }
 import ./tally { Coverage, is_short }
-import ./spans { Span }
+import ./spans { Span, Timeline }
 import ./weeks { Week, day_span }
 
 const weekday_names: [Str; 7] = ["Mon", "Tue", "Wed", "Thu", "Fri", "Sat", "Sun"]
@@ -20,18 +23,42 @@ pub fn render(week: Week, coverages: Map<Text, Coverage>, minimum: Int) -> Text 
   proved require every _, coverage in coverages { coverage.week == week }
 
   satellites = by_name(coverages)
-  totals = totals_table(week, satellites, minimum)
-  var alignments = List.filled(totals[0].size, Align.right)
-  alignments[0] = :left
-
-  first = Date.from_day_number(week.first_day)
-  last = Date.from_day_number(week.last_day())
   """
-    Visible seconds, {first} to {last} (UTC)
-    {unicode.format_table(totals, alignments)}
+    Visible seconds, {dates_of(week)} (UTC)
+    {format_totals(totals_table(week, satellites, minimum))}
     Merged passes (SHORT is under {minimum.with_noun("second", "seconds")})
-    {unicode.format_table(passes_table(satellites, minimum), [:left, :left, :left, :right])}
+    {format_spans(passes_table(satellites, minimum))}
     """
+}
+
+// Satellites are listed by name, and bookings of less than a whole merged pass are marked.
+pub fn render_schedule(week: Week, schedule: Schedule) -> Text {
+  // The days are headed by `week`, and filled by each share's own.
+  proved require every _, share in schedule.shares { share.booked.week == week }
+
+  total = schedule.total()
+  """
+    Booked seconds, {dates_of(week)} (UTC)
+    {format_totals(shares_table(week, schedule.shares))}
+    Bookings ({total} {if total == 1 { "second" } else { "seconds" }} in all)
+    {format_spans(bookings_table(schedule.bookings))}
+    """
+}
+
+fn dates_of(week: Week) -> Text {
+  "{Date.from_day_number(week.first_day)} to {Date.from_day_number(week.last_day())}"
+}
+
+fn format_totals(rows: [List<Text>]) -> Text {
+  require rows.size > 0, rows[0].size > 0
+
+  var alignments = List.filled(rows[0].size, Align.right)
+  alignments[0] = :left
+  unicode.format_table(rows, alignments)
+}
+
+fn format_spans(rows: [List<Text>]) -> Text {
+  unicode.format_table(rows, [:left, :left, :left, :right])
 }
 
 fn by_name(coverages: Map<Text, Coverage>) -> List<Satellite> {
@@ -73,14 +100,16 @@ fn totals_table(week: Week, satellites: [Satellite], minimum: Int) -> List<List<
   rows
 }
 
-fn totals_header(week: Week) -> List<Text> {
+fn totals_header(week: Week) -> List<Text> { days_header(week, ["total", "passes", "short"]) }
+
+fn days_header(week: Week, last_headings: List<Text>) -> List<Text> {
   var header: List<Text> = ["satellite"]
   for day in week.first_day..=week.last_day() {
     date = Date.from_day_number(day)
     header.push("{weekday_names[date.weekday() - 1]} {date.day.zero_pad(2)}")
   }
 
-  header.append(["total", "passes", "short"])
+  header.extend(last_headings)
   header
 }
 
@@ -88,9 +117,19 @@ fn totals_row(satellite: Satellite, minimum: Int) -> List<Text> {
   claim is_totals_row(result, satellite.coverage.week, satellite, minimum)
 
   coverage = satellite.coverage
-  var row: List<Text> = [satellite.name]
+  var row = days_row(satellite.name, coverage)
+  row.push("{coverage.passes.spans.size}")
+  row.push("{coverage.short_passes(minimum).size}")
+  row
+}
+
+// Returns the cells that both kinds of totals begin with: the name, each day, and the week.
+fn days_row(name: Str, coverage: Coverage) -> List<Text> {
+  claim result.size == 9 and shows_days(result, coverage.week, name, coverage.passes)
+
+  var row: List<Text> = [name]
   for day in 0..7 {
-    invariant row.size == 1 + day and row[0] == satellite.name
+    invariant row.size == 1 + day and row[0] == name
     invariant every done in 0..day {
       shows(row[1 + done], coverage.passes.count_in(day_span(coverage.week.first_day + done)))
     }
@@ -99,8 +138,6 @@ fn totals_row(satellite: Satellite, minimum: Int) -> List<Text> {
   }
 
   row.push("{coverage.total}")
-  row.push("{coverage.passes.spans.size}")
-  row.push("{coverage.short_passes(minimum).size}")
   row
 }
 
@@ -126,9 +163,39 @@ fn pass_row(name: Str, pass: Span, minimum: Int) -> List<Text> {
   claim shows_time(result[1], pass.start) and shows_time(result[2], pass.end)
   claim result.size == 4 or result[4] == "SHORT"
 
-  var row: List<Text> = [name, timestamp(pass.start), timestamp(pass.end), "{pass.seconds()}"]
+  var row = span_row(name, pass)
   if is_short(pass, minimum) { row.push("SHORT") }
   row
+}
+
+fn shares_table(week: Week, shares: Map<Text, Share>) -> List<List<Text>> {
+  var rows: List<List<Text>> = [days_header(week, ["booked", "unusable", "displaced", "visible"])]
+  for name in shares.keys().sorted() { rows.push(share_row(name, shares[name])) }
+  rows
+}
+
+fn share_row(name: Str, share: Share) -> List<Text> {
+  var row = days_row(name, share.booked)
+  row.append(["{share.unusable}", "{share.displaced}", "{share.visible}"])
+  row
+}
+
+fn bookings_table(bookings: [Booking]) -> List<List<Text>> {
+  var rows: List<List<Text>> = [["satellite", "from", "to", "seconds"]]
+  rows.append(bookings.map(booking => booking_row(booking)))
+  rows
+}
+
+fn booking_row(booking: Booking) -> List<Text> {
+  var row = span_row(booking.satellite, booking.span)
+  if booking.is_cut() { row.push("CUT") }
+  row
+}
+
+fn span_row(name: Str, span: Span) -> List<Text> {
+  require is_in_calendar(span.start), is_in_calendar(span.end)
+
+  [name, timestamp(span.start), timestamp(span.end), "{span.seconds()}"]
 }
 
 fn is_in_calendar(second: Int) -> Bool {
@@ -156,16 +223,23 @@ spec fn shows_time(cell: Str, second: Int) -> Bool {
   time.parsed_timestamp(cell) is some((seconds, nanos, _)) and seconds == second and nanos == 0
 }
 
+// Whether the row begins with the name, and the timeline's seconds on each of the week's days and
+// in all of it.
+spec fn shows_days(row: [Text], week: Week, name: Str, seconds: Timeline) -> Bool {
+  row.size >= 9
+    and row[0] == name
+    and (every day in 0..7 {
+      shows(row[1 + day], seconds.count_in(day_span(week.first_day + day)))
+    })
+    and shows(row[8], seconds.count_in(week.span()))
+}
+
 // Whether the row has the satellite's name, the seconds that count on each of the week's days and
 // in all of it, and how many passes and short passes there are.
 spec fn is_totals_row(row: [Text], week: Week, satellite: Satellite, minimum: Int) -> Bool {
   passes = satellite.coverage.passes
   row.size == 11
-    and row[0] == satellite.name
-    and (every day in 0..7 {
-      shows(row[1 + day], passes.count_in(day_span(week.first_day + day)))
-    })
-    and shows(row[8], passes.count_in(week.span()))
+    and shows_days(row, week, satellite.name, passes)
     and shows(row[9], passes.spans.size)
     and shows(row[10], passes.spans.count(pass => pass.end - pass.start < minimum))
 }

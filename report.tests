@@ -1,3 +1,4 @@
+import ./booking { Priority, book }
 import ./tally { Pass, tally }
 
 fn report_of(week: Week, rows: [(Str, Int, Int)], minimum: Int) -> Text {
@@ -39,4 +40,35 @@ test "the first and last weeks of the calendar are printed" {
 test "thousands are marked in the heading, and never in a cell" {
   report = report_of(Week { first_day: 0 }, [("a", 0, 1500)], 1000)
   expect report.contains("(SHORT is under 1,000 seconds)") and report.ends_with("  1500\n")
+}
+
+// Books the rows with a minimum of 1, a turnaround of 60 and equal priorities.
+fn schedule_report_of(rows: [(Str, Int, Int)]) -> Text {
+  week = Week { first_day: 0 }
+  passes = rows.map(((satellite, start, end)) => Pass { satellite, span: Span { start, end } })
+  priorities = Map<Text, Priority>.of(passes, pass => (pass.satellite, 1))
+  render_schedule(week, book(tally(week, passes, []), priorities, 1, 60))
+}
+
+test "shares are listed by name, and bookings by time" {
+  rows = [("terra", 85_000, 86_700), ("aqua", 86_600, 86_800), ("gone", -9, -1)]
+  expect schedule_report_of(rows) == """
+    Booked seconds, 1970-01-01 to 1970-01-07 (UTC)
+    satellite  Thu 01  Fri 02  Sat 03  Sun 04  Mon 05  Tue 06  Wed 07  booked  unusable  displaced  visible
+    aqua            0      40       0       0       0       0       0      40         0        160      200
+    gone            0       0       0       0       0       0       0       0         0          0        0
+    terra        1400     300       0       0       0       0       0    1700         0          0     1700
+
+    Bookings (1740 seconds in all)
+    satellite  from                  to                    seconds
+    terra      1970-01-01T23:36:40Z  1970-01-02T00:05:00Z     1700
+    aqua       1970-01-02T00:06:00Z  1970-01-02T00:06:40Z       40  CUT
+
+    """
+}
+
+test "the title counts one second, or none above the bare headings" {
+  expect schedule_report_of([("a", 0, 1)]).contains("\nBookings (1 second in all)\n")
+  expect schedule_report_of([])
+    .ends_with("visible\n\nBookings (0 seconds in all)\nsatellite  from  to  seconds\n")
 }
