@@ -1,4 +1,4 @@
-// tally PASSES --week DATE --minimum SECONDS [--outages FILE]
+// tally PASSES --week DATE --minimum SECONDS [--outages FILE] [--book FILE --turnaround SECONDS]
 //
 // Reads a week's passes and outages, and prints what the library makes of them.
 must be proved
@@ -7,8 +7,10 @@ must only panic explicitly
 import cli
 import io
 import system
-import tally { Pass, tally }
+import tally { Coverage, Pass, tally }
 import time
+import tally/antenna { Turnaround }
+import tally/booking { Priority, Schedule }
 import tally/input
 import tally/report
 import tally/spans { Span }
@@ -16,16 +18,21 @@ import tally/weeks { Week }
 
 // Totals each satellite's visible seconds for a week. Times in the files are Unix seconds.
 data Options {
-  passes: cli.File,    // a CSV file with the columns satellite, rise and set
-  week: time.Date,     // the week's first day in UTC, as YYYY-MM-DD
-  minimum: Minimum,    // flag passes that are shorter than this
+  passes: cli.File,  // a CSV file with the columns satellite, rise and set
+  week: time.Date,  // the week's first day in UTC, as YYYY-MM-DD
+  minimum: Minimum,  // flag passes that are shorter than this
   outages: cli.File?,  // a CSV file with the columns start and end
-}
+  book: cli.File?,  // book one antenna, by a CSV file with the columns satellite and priority
+  turnaround: Turnaround?,  // how long the antenna takes to change satellites
+} where (book is none) == (turnaround is none), "--book and --turnaround only come together"
 
 type Minimum = Int where it >= 0, "can't be negative"
 
 Options is cli.Cli {
-  passes as "PASSES", week as "--week DATE", minimum as "--minimum SECONDS"
+  passes as "PASSES",
+  week as "--week DATE",
+  minimum as "--minimum SECONDS",
+  turnaround as "--turnaround SECONDS"
 }
 
 type BadInput { message: Text }
@@ -56,6 +63,23 @@ fn load_outages(file: cli.File) -> List<Span> {
   input.read_outages(text) catch e { fail BadInput { message: "{file.text()}: {e}" } }
 }
 
+fn load_priorities(file: cli.File) -> Map<Text, Priority> {
+  text = read_text(file)
+  input.read_priorities(text) catch e { fail BadInput { message: "{file.text()}: {e}" } }
+}
+
+fn book_by(
+  file: cli.File,
+  coverages: Map<Text, Coverage>,
+  minimum: Int,
+  turnaround: Turnaround,
+) -> Schedule {
+  priorities = load_priorities(file)
+  booking.book(coverages, priorities, minimum, turnaround) catch e {
+    fail BadInput { message: "{file.text()}: {e}" }
+  }
+}
+
 fn run(options: Options) -> Text {
   // **What's tallied is what was asked for.** So a file of outages that can't be read is never
   // taken for a week with none.
@@ -79,7 +103,12 @@ fn run(options: Options) -> Text {
     else fail BadInput { message: "--week has to end within the year 9999" }
   passes = load_passes(options.passes)
   outages = if options.outages is some(file) { load_outages(file) } else { List<Span>() }
-  report.render(week, tally(week, passes, outages), options.minimum)
+  coverages = tally(week, passes, outages)
+  if options.book is some(file) and options.turnaround is some(turnaround) {
+    report.render_schedule(week, book_by(file, coverages, options.minimum, turnaround))
+  } else {
+    report.render(week, coverages, options.minimum)
+  }
 }
 
 fn main() -> u8 {

@@ -346,3 +346,174 @@ test "the tables match the model in any week" (
     }
   })
 }
+
+// ## Booking
+
+const usual_limits: Str = "--minimum 120 --turnaround 60"
+
+// Each file's rows are given on one line, with a semicolon between them.
+fn run_booking(
+  passes: Str,
+  priorities: Str,
+  limits: Str = usual_limits,
+  outages: Str = "",
+) -> CommandResult {
+  write_file("passes", "satellite,rise,set\n{passes.replace(";", "\n")}")
+  write_file("ranks", "satellite,priority\n{priorities.replace(";", "\n")}")
+  write_file("outages", "start,end\n{outages.replace(";", "\n")}")
+  run_command("passes --outages outages --week 2027-01-04 --book ranks {limits}")
+}
+
+// Returns the output's lines with one space between cells, less the first title and the headings.
+fn rows_of(ran: CommandResult) -> List<Text> {
+  expect ran.exit_code == 0 and ran.stderr.is_empty()
+  ran.stdout.lines()[1..]
+    .filter(line => not line.is_empty() and not line.starts_with("satellite"))
+    .map(line => line.words().list().join(" "))
+}
+
+const clash: Str =
+  "ISS,1799056800,1799057400;NOAA 19,1799057100,1799058000;Aqua,1799058600,1799058700"
+
+const clash_ranks: Str = "NOAA 19,1;ISS,2;Aqua,1"
+
+test "a pass is cut to make way for one of higher priority" with scenarios {
+  tables = """
+    Booked seconds, 2027-01-04 to 2027-01-10 (UTC)
+    satellite  Mon 04  Tue 05  Wed 06  Thu 07  Fri 08  Sat 09  Sun 10  booked  unusable  displaced  visible
+    Aqua            0       0       0       0       0       0       0       0       100          0      100
+    ISS           240       0       0       0       0       0       0     240         0        360      600
+    NOAA 19       900       0       0       0       0       0       0     900         0          0      900
+
+    Bookings (1140 seconds in all)
+    satellite  from                  to                    seconds
+    ISS        2027-01-04T10:00:00Z  2027-01-04T10:04:00Z      240  CUT
+    NOAA 19    2027-01-04T10:05:00Z  2027-01-04T10:20:00Z      900
+
+    """
+  limits = "--minimum {each(120, 240)} --turnaround 60"
+  with_tool(() => {
+    expect run_booking(clash, clash_ranks, limits) == CommandResult { stdout: tables }
+  })
+}
+
+test "a larger minimum or turnaround leaves the cut pass nothing" with scenarios {
+  limits = each("--minimum 241 --turnaround 60", "--minimum 120 --turnaround 9223372036854775807")
+  with_tool(() => {
+    expect rows_of(run_booking(clash, clash_ranks, limits)) == [
+      "Aqua 0 0 0 0 0 0 0 0 100 0 100",
+      "ISS 0 0 0 0 0 0 0 0 0 600 600",
+      "NOAA 19 900 0 0 0 0 0 0 900 0 0 900",
+      "Bookings (900 seconds in all)",
+      "NOAA 19 2027-01-04T10:05:00Z 2027-01-04T10:20:00Z 900",
+    ]
+  })
+}
+
+test "with no turnaround, bookings touch" with scenarios {
+  with_tool(() => {
+    expect rows_of(run_booking(clash, clash_ranks, "--minimum 120 --turnaround 0"))[3..] == [
+      "Bookings (1200 seconds in all)",
+      "ISS 2027-01-04T10:00:00Z 2027-01-04T10:05:00Z 300 CUT",
+      "NOAA 19 2027-01-04T10:05:00Z 2027-01-04T10:20:00Z 900",
+    ]
+  })
+}
+
+test "a tie goes to the merged pass that starts first, and then by name" with scenarios {
+  passes = "NOAA 19,1799056800,1799057400;ISS,1799057100,1799058000"
+  with_tool(() => {
+    expect rows_of(run_booking(passes, "NOAA 19,5;ISS,5")) == [
+      "ISS 540 0 0 0 0 0 0 540 0 360 900",
+      "NOAA 19 600 0 0 0 0 0 0 600 0 0 600",
+      "Bookings (1140 seconds in all)",
+      "NOAA 19 2027-01-04T10:00:00Z 2027-01-04T10:10:00Z 600",
+      "ISS 2027-01-04T10:11:00Z 2027-01-04T10:20:00Z 540 CUT",
+    ]
+
+    expect rows_of(run_booking(passes, "NOAA 19,5;ISS,5", outages: "1799056800,1799057100")) == [
+      "ISS 900 0 0 0 0 0 0 900 0 0 900",
+      "NOAA 19 0 0 0 0 0 0 0 0 0 300 300",
+      "Bookings (900 seconds in all)",
+      "ISS 2027-01-04T10:05:00Z 2027-01-04T10:20:00Z 900",
+    ]
+  })
+}
+
+test "a satellite that never sets is booked around another, up to the week's edges" with scenarios {
+  with_tool(() => {
+    expect rows_of(run_booking("GEO,0,253402300799;ISS,1799107000,1799107500", "GEO,10;ISS,9")) == [
+      "GEO 86140 86040 86400 86400 86400 86400 86400 604180 0 620 604800",
+      "ISS 200 300 0 0 0 0 0 500 0 0 500",
+      "Bookings (604680 seconds in all)",
+      "GEO 2027-01-04T00:00:00Z 2027-01-04T23:55:40Z 86140 CUT",
+      "ISS 2027-01-04T23:56:40Z 2027-01-05T00:05:00Z 500",
+      "GEO 2027-01-05T00:06:00Z 2027-01-11T00:00:00Z 518040 CUT",
+    ]
+  })
+}
+
+test "the turnaround runs during an outage, and isn't needed to stay on a satellite"
+    with scenarios {
+  passes = "ISS,1799056800,1799057200;ISS,1799057100,1799057400;NOAA 19,1799057400,1799058000"
+  outages = "1799057040,1799057050;1799057400,1799057440"
+  with_tool(() => {
+    expect rows_of(run_booking(passes, "ISS,1;NOAA 19,2", usual_limits, outages)) == [
+      "ISS 590 0 0 0 0 0 0 590 0 0 590",
+      "NOAA 19 540 0 0 0 0 0 0 540 0 20 560",
+      "Bookings (1130 seconds in all)",
+      "ISS 2027-01-04T10:00:00Z 2027-01-04T10:04:00Z 240",
+      "ISS 2027-01-04T10:04:10Z 2027-01-04T10:10:00Z 350",
+      "NOAA 19 2027-01-04T10:11:00Z 2027-01-04T10:20:00Z 540 CUT",
+    ]
+  })
+}
+
+const chain: Str =
+  "A,1799056800,1799057400;B,1799057100,1799057520;C,1799057280,1799058000;D,100,200"
+
+test "a stretch that's too short to book blocks nobody" with scenarios {
+  with_tool(() => {
+    expect rows_of(run_booking(chain, "A,1;B,2;C,3;D,1;E,1")) == [
+      "A 600 0 0 0 0 0 0 600 0 0 600",
+      "B 0 0 0 0 0 0 0 0 0 420 420",
+      "C 540 0 0 0 0 0 0 540 0 180 720",
+      "D 0 0 0 0 0 0 0 0 0 0 0",
+      "Bookings (1140 seconds in all)",
+      "A 2027-01-04T10:00:00Z 2027-01-04T10:10:00Z 600",
+      "C 2027-01-04T10:11:00Z 2027-01-04T10:20:00Z 540 CUT",
+    ]
+  })
+}
+
+test "the first satellite that has no priority is named" with scenarios {
+  with_tool(() => {
+    expect run_booking(chain, "A,1;B,2;C,3") == refusal("ranks: the satellite D has no priority")
+    expect run_booking(chain, "A,1;b,2;C,3") == refusal("ranks: the satellite B has no priority")
+  })
+}
+
+test "a bad priority or a second listing is refused, with the file and the line" with scenarios {
+  (row, message) = each(
+    ("ISS,0", "priority: must be 1 or more, on line 3"),
+    ("ISS,1.5", "priority: must be a whole number, on line 3"),
+    ("ISS,", "priority: is empty, but must be a whole number, on line 3"),
+    ("NOAA 19,1", "line 3: the satellite is already listed on line 2"),
+  )
+
+  with_tool(() => {
+    expect run_booking(clash, "NOAA 19,1;{row};Aqua,1") == refusal("ranks: {message}")
+  })
+}
+
+test "a wrong option for booking is refused" with scenarios {
+  alone = refusal("--book and --turnaround only come together (see --help)")
+  with_tool(() => {
+    expect run_booking(clash, clash_ranks, "--minimum 120") == alone
+    expect run_command("passes {this_week} --turnaround 60") == alone
+    expect run_booking(clash, clash_ranks, "--minimum 120 --turnaround -1")
+      == refusal("--turnaround: can't be negative (see --help)")
+    expect run_command("passes {this_week} --book nope --turnaround 60")
+      == refusal("nope: no such file or folder")
+  })
+}
