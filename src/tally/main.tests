@@ -517,3 +517,35 @@ test "a wrong option for booking is refused" with scenarios {
       == refusal("nope: no such file or folder")
   })
 }
+
+type Rank = Int where 1 <= it <= 3
+
+test "the bookings match the model" (
+  rows: List<(Satellite, Time, Time)>,
+  stops: List<(Time, Offset)>,
+  ranks: [Rank; 3],
+  limits: [Offset; 2],
+) with scenarios {
+  first = Day { year: 2027, month: 1, day: 4 }
+  midnight = first.midnight()
+  passes = rows.map(((name, a, b)) => row_between(name.name, a, b))
+  outages = stops.map(((a, offset)) => row_between("", a, Time { ..a, offset }))
+  minimum = limits[0].abs()
+  terms = model.Terms {
+    priorities: Map.of(Satellite.all, satellite => (satellite.name, ranks[Int(satellite)])),
+    turnaround: limits[1].abs(),
+  }
+
+  with_tool(() => {
+    ran = run_booking(
+      passes.map(row => "{row.satellite},{midnight + row.start},{midnight + row.end}").join(";"),
+      terms.priorities.map((name, priority) => "{name},{priority}").join(";"),
+      "--minimum {minimum} --turnaround {terms.turnaround}",
+      outages.map(row => "{midnight + row.start},{midnight + row.end}").join(";"),
+    )
+
+    expect ran.exit_code == 0 and ran.stderr.is_empty()
+    expect ran.stdout.lines().map(line => line.words().list().join(" "))
+      == model.booked_tables(first, passes, outages, minimum, terms)
+  })
+}

@@ -55,29 +55,35 @@ pub fn Row.is_too_late(self, first: Day) -> Bool {
   first.midnight() + max(@start, @end) >= Day { year: 10_000, month: 1, day: 1 }.midnight()
 }
 
-// Returns the lines of the tables, with one space between cells. The rows' times are seconds from
-// the start of the week.
-pub fn tables(first: Day, passes: [Row], outages: [Row], minimum: Int) -> List<Text> {
+// Returns a satellite's seconds on each day, and its merged passes.
+fn view_of(name: Str, passes: [Row], outages: [Row]) -> (List<Int>, List<(Int, Int)>) {
   // Nothing changes between two of these times, so each stretch is judged by its first second.
   var times = List.filled_by(8, days => days * day)
   for row in passes + outages { times.extend([row.start, row.end]) }
   cuts = Set.of(times).keys().filter(time => 0 <= time <= 7 * day).sorted()
 
-  var totals = List<Text>(), listed = List<Text>()
-  for name in Set.of(passes.map(pass => pass.satellite)).keys().sorted() {
-    var daily = List.filled(7, 0), merged = List<(Int, Int)>()
-    for at in 1..cuts.size {
-      (from, to) = (cuts[at - 1], cuts[at])
-      is_up = passes.any(pass => pass.satellite == name and pass.start <= from < pass.end)
-      if not is_up or outages.any(outage => outage.start <= from < outage.end) { continue }
-      daily[from / day] += to - from
-      if merged.last()?.1 == from {
-        merged[merged.size - 1].1 = to
-      } else {
-        merged.push((from, to))
-      }
-    }
+  var daily = List.filled(7, 0), merged = List<(Int, Int)>()
+  for at in 1..cuts.size {
+    (from, to) = (cuts[at - 1], cuts[at])
+    is_up = passes.any(pass => pass.satellite == name and pass.start <= from < pass.end)
+    if not is_up or outages.any(outage => outage.start <= from < outage.end) { continue }
+    daily[from / day] += to - from
+    if merged.last()?.1 == from { merged[merged.size - 1].1 = to } else { merged.push((from, to)) }
+  }
 
+  (daily, merged)
+}
+
+fn names_in(passes: [Row]) -> List<Text> {
+  Set.of(passes.map(pass => pass.satellite)).keys().sorted()
+}
+
+// Returns the lines of the tables, with one space between cells. The rows' times are seconds from
+// the start of the week.
+pub fn tables(first: Day, passes: [Row], outages: [Row], minimum: Int) -> List<Text> {
+  var totals = List<Text>(), listed = List<Text>()
+  for name in names_in(passes) {
+    (daily, merged) = view_of(name, passes, outages)
     var short = 0
     for (from, to) in merged {
       var line = "{name} {timestamp(first, from)} {timestamp(first, to)} {to - from}"
@@ -106,5 +112,78 @@ pub fn tables(first: Day, passes: [Row], outages: [Row], minimum: Int) -> List<T
   ])
 
   lines.append(listed)
+  lines
+}
+
+// What --book and --turnaround give.
+pub data Terms { priorities: Map<Text, Int>, turnaround: Int }
+
+// Returns the bookings in order of time, each with whether it's cut.
+fn bookings_of(passes: [Row], outages: [Row], minimum: Int, terms: Terms) -> List<(Row, Bool)> {
+  var queue = List<(Int, Int, Text, Int)>()
+  for name in names_in(passes) {
+    for (from, to) in view_of(name, passes, outages).1 {
+      queue.push((terms.priorities[name], from, name, to))
+    }
+  }
+
+  var booked = List<(Row, Bool)>()
+  for (_, rise, satellite, set) in queue.sorted() {
+    var left: List<(i128, i128)> = [(rise, set)]
+    for (other, _) in booked.filter(((row, _)) => row.satellite != satellite) {
+      var pieces = List<(i128, i128)>()
+      for (from, to) in left {
+        pieces.push((from, min(to, i128(other.start) - terms.turnaround)))
+        pieces.push((max(from, i128(other.end) + terms.turnaround), to))
+      }
+
+      left = pieces.filter(((from, to)) => from < to)
+    }
+
+    for (from, to) in left.filter(((from, to)) => to - from >= minimum) {
+      booked.push((Row { satellite, start: Int(from), end: Int(to) }, to - from < set - rise))
+    }
+  }
+
+  booked.sorted_by(((row, _)) => row.start)
+}
+
+// Returns the lines that --book prints, in the same form as `tables`.
+pub fn booked_tables(
+  first: Day,
+  passes: [Row],
+  outages: [Row],
+  minimum: Int,
+  terms: Terms,
+) -> List<Text> {
+  booked = bookings_of(passes, outages, minimum, terms)
+  headings = List.filled_by(7, days => first.plus(days).heading())
+  var lines: List<Text> = [
+    "Booked seconds, {first.text()} to {first.plus(6).text()} (UTC)",
+    "satellite {headings.join(" ")} booked unusable displaced visible",
+  ]
+
+  var total = 0
+  for name in names_in(passes) {
+    lengths = view_of(name, passes, outages).1.map(((from, to)) => to - from)
+    daily = view_of(name, booked.map(((row, _)) => row), []).0
+    unusable = lengths.filter(length => length < minimum).sum()
+    displaced = lengths.filter(length => length >= minimum).sum() - daily.sum()
+    days = daily.map(n => "{n}").join(" ")
+    lines.push("{name} {days} {daily.sum()} {unusable} {displaced} {lengths.sum()}")
+    total += daily.sum()
+  }
+
+  lines.append([
+    "",
+    "Bookings ({total} second{if total == 1 { "" } else { "s" }} in all)",
+    "satellite from to seconds",
+  ])
+
+  for (Row { satellite, start, end }, is_cut) in booked {
+    mark = if is_cut { " CUT" } else { "" }
+    lines.push("{satellite} {timestamp(first, start)} {timestamp(first, end)} {end - start}{mark}")
+  }
+
   lines
 }
