@@ -1,0 +1,88 @@
+#!/usr/bin/env python3
+# Has the built program, $PROGRAM, book weeks of a million passes, and checks every row it prints.
+import bisect
+import collections
+import datetime
+import os
+import random
+import subprocess
+import tempfile
+
+DAY = 86_400
+WEEK = 7 * DAY
+START = 1_799_020_800  # 2027-01-04
+
+# A library's scripts start in the project's own folder.
+scratch = tempfile.TemporaryDirectory()
+os.chdir(scratch.name)
+
+
+def second_of_week(timestamp):
+    moment = datetime.datetime.fromisoformat(timestamp.replace("Z", "+00:00"))
+    return int(moment.timestamp()) - START
+
+
+def check(passes, priorities, minimum, turnaround, expected):
+    """Passes and bookings are (name, start, end), in the week. No passes need merging."""
+    assert len(passes) == 1_000_000
+    with open("passes.csv", "w") as file:
+        file.write("satellite,rise,set\n")
+        file.writelines(f"{name},{START + a},{START + b}\n" for name, a, b in passes)
+    with open("priorities.csv", "w") as file:
+        file.write("satellite,priority\n")
+        file.writelines(f"{name},{priority}\n" for name, priority in priorities.items())
+
+    command = [os.environ["PROGRAM"], "passes.csv", "--week", "2027-01-04"]
+    command += ["--minimum", str(minimum), "--book", "priorities.csv"]
+    command += ["--turnaround", str(turnaround)]
+    ran = subprocess.run(command, check=True, stdout=subprocess.PIPE, text=True, timeout=60)
+    shares, bookings = (table.splitlines() for table in ran.stdout.split("\n\n"))
+
+    whole = set(passes)
+    daily = collections.defaultdict(lambda: [0] * 7)
+    assert bookings[0] == f"Bookings ({sum(b - a for _, a, b in expected)} seconds in all)"
+    assert len(bookings) == 2 + len(expected)
+    for line, (name, a, b) in zip(bookings[2:], expected):
+        shown, start, end, *rest = line.split()
+        assert (shown, second_of_week(start), second_of_week(end)) == (name, a, b), line
+        assert rest == [str(b - a)] + ([] if (name, a, b) in whole else ["CUT"]), line
+        for day in range(a // DAY, (b - 1) // DAY + 1):
+            daily[name][day] += min(b, (day + 1) * DAY) - max(a, day * DAY)
+
+    unusable, usable = collections.Counter(), collections.Counter()
+    for name, a, b in passes:
+        (unusable if b - a < minimum else usable)[name] += b - a
+    assert len(shares) == 2 + len(priorities)
+    for line, name in zip(shares[2:], sorted(priorities)):
+        booked = sum(daily[name])
+        totals = [booked, unusable[name], usable[name] - booked, unusable[name] + usable[name]]
+        assert line.split() == [name, *map(str, daily[name] + totals)], line
+
+
+def model(passes, priorities, minimum, turnaround):
+    """Walks past every booking that's near each pass."""
+    ends, bookings = [], []
+    for name, rise, set_ in sorted(passes, key=lambda p: (priorities[p[0]], p[1], p[0])):
+        first = bisect.bisect(ends, rise - turnaround)
+        stretches, start = [], rise
+        for at in range(first, len(bookings)):
+            other, a, b = bookings[at]
+            if a - turnaround >= set_:
+                break
+            if other != name:
+                stretches.append((start, a - turnaround))
+                start = b + turnaround
+        for a, b in stretches + [(start, set_)]:
+            if b - a >= max(minimum, 1):
+                at = bisect.bisect(ends, a)
+                ends.insert(at, b)
+                bookings.insert(at, (name, a, b))
+    return bookings
+
+
+# A constellation, in which many satellites share each priority.
+rng = random.Random(1)
+priorities = {f"sat-{n}": rng.randrange(1, 1000) for n in range(10_000)}
+rises = ((name, orbit * 6000 + rng.randrange(5800)) for name in priorities for orbit in range(100))
+passes = [(name, rise, rise + rng.randrange(1, 200)) for name, rise in rises]
+check(passes, priorities, 20, 5, model(passes, priorities, 20, 5))
