@@ -69,3 +69,8 @@ test "bookings match the model" (steps: List<(Satellite, Few, Few, Few)>, minimu
 
   expect antenna.bookings() == expected.sorted_by(booking => booking.span.start)
 }
+
+test "a gap that's too narrow for others is still free for the satellite before it" {
+  passes = [("a", 0, 10), ("b", 18, 30), ("c", 0, 40), ("d", 0, 50), ("a", 11, 20)]
+  expect booked(passes, 2, 5) == "a 0-10, a 11-13 cut, b 18-30, c 35-40 cut, d 45-50 cut"
+}

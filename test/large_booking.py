@@ -86,3 +86,10 @@ priorities = {f"sat-{n}": rng.randrange(1, 1000) for n in range(10_000)}
 rises = ((name, orbit * 6000 + rng.randrange(5800)) for name in priorities for orbit in range(100))
 passes = [(name, rise, rise + rng.randrange(1, 200)) for name, rise in rises]
 check(passes, priorities, 20, 5, model(passes, priorities, 20, 5))
+
+# One satellite leaves gaps that are just too narrow, and only the week's end is free. Each of the
+# others is in view from somewhere among those gaps until then, and can't afford to look at them all.
+busy = [("busy", 5 * n, 5 * n + 2) for n in range(120_000)]
+waiting = [(f"high-{n}", n % 500_000, WEEK) for n in range(880_000)]
+priorities = {"busy": 1} | {name: 2 + n for n, (name, _, _) in enumerate(waiting)}
+check(busy + waiting, priorities, 2, 1, busy + [("high-0", 599_998, WEEK)])
