@@ -142,11 +142,39 @@ pub fn read_outages(text: Str) -> List<Span> fails BadLine | csv.ParseError | cs
 // Reads the columns satellite and priority.
 pub fn read_priorities(text: Str) -> Map<Text, Priority>
     fails BadLine | csv.ParseError | csv.RecordError {
+  // **No priority is lost, made up, changed or given to another satellite.**
+  claim if succeeds { lists_priorities(text, result) }
+
+  // **No line is hidden in another row's cell.**
+  claim if succeeds { has_one_line_rows(text) }
+
+  // **No column is picked from two that could be meant.**
+  claim if succeeds {
+    never_repeats(text, "satellite") and never_repeats(text, "priority")
+  }
+
+  // **No satellite gets a second priority under a name that looks the same.**
+  claim if succeeds {
+    every name, _ in result {
+      appearance(name) != ""
+        and every other, _ in result { appearance(other) != appearance(name) or other == name }
+    }
+  }
+
+  spec rows = rows_of(text)
   var priorities = Map<Text, Priority>(), names = Names {}, reader = open(text)
   width = reader.row.size
   satellite_column = find_column(reader, "satellite")
   priority_column = find_column(reader, "priority")
   while next_row(edit reader) {
+    invariant is_after(reader, rows, priorities.size)
+    invariant every at in 0..priorities.size + 1 { is_one_line(rows[at]) }
+    invariant every at, entry in priorities.entry_list() {
+      is_priority(rows[0], rows[at + 1], entry.key, entry.value)
+    }
+
+    invariant every name, _ in priorities { names.accepted.has(name) }
+
     check_row(reader, width)
     priority = read_priority(reader, priority_column)
     satellite = unicode.trim(reader.row[satellite_column.at])
@@ -155,6 +183,7 @@ pub fn read_priorities(text: Str) -> Map<Text, Priority>
     }
 
     names.accept(satellite, reader.line)
+    prove is_priority(rows[0], rows[priorities.size + 1], satellite, priority)
     priorities[satellite] = priority
   }
 
@@ -295,6 +324,7 @@ fn read_time(reader: csv.Reader, column: Column) -> Int {
 
 fn read_priority(reader: csv.Reader, column: Column) -> Priority {
   require column.at < reader.row.size
+  claim if succeeds { spells(reader.row[column.at].trim(), result) }
 
   parse_priority(reader.row[column.at]) catch e {
     fail csv.RecordError { column: column.name, line: reader.line, message: e.message }
@@ -344,6 +374,14 @@ pub spec fn lists_outages(text: Str, outages: [Span]) -> Bool {
     and every at, outage in outages { is_outage(rows[0], rows[at + 1], outage) }
 }
 
+// Whether there's one entry for each row below the header, in order, and it's what that row says.
+pub spec fn lists_priorities(text: Str, priorities: Map<Text, Priority>) -> Bool {
+  rows = rows_of(text)
+  rows.size == priorities.size + 1 and every at, entry in priorities.entry_list() {
+    is_priority(rows[0], rows[at + 1], entry.key, entry.value)
+  }
+}
+
 // Whether each name can be seen, and names that look the same are the same.
 spec fn are_told_apart(passes: [Pass]) -> Bool {
   every pass in passes {
@@ -386,12 +424,16 @@ spec fn rows_of(text: Str) -> List<List<List<u8>>> {
 
 spec fn is_pass(header: [List<u8>], row: [List<u8>], pass: Pass) -> Bool {
   has_satellite(header, row, pass.satellite)
-    and has_time(header, row, "rise", pass.span.start)
-    and has_time(header, row, "set", pass.span.end)
+    and has_number(header, row, "rise", pass.span.start)
+    and has_number(header, row, "set", pass.span.end)
 }
 
 spec fn is_outage(header: [List<u8>], row: [List<u8>], outage: Span) -> Bool {
-  has_time(header, row, "start", outage.start) and has_time(header, row, "end", outage.end)
+  has_number(header, row, "start", outage.start) and has_number(header, row, "end", outage.end)
+}
+
+spec fn is_priority(header: [List<u8>], row: [List<u8>], satellite: Str, priority: Int) -> Bool {
+  has_satellite(header, row, satellite) and has_number(header, row, "priority", priority)
 }
 
 spec fn has_satellite(header: [List<u8>], row: [List<u8>], satellite: Str) -> Bool {
@@ -401,9 +443,9 @@ spec fn has_satellite(header: [List<u8>], row: [List<u8>], satellite: Str) -> Bo
   }
 }
 
-spec fn has_time(header: [List<u8>], row: [List<u8>], column: Str, time: Int) -> Bool {
+spec fn has_number(header: [List<u8>], row: [List<u8>], column: Str, number: Int) -> Bool {
   any at in 0..min(header.size, row.size) {
-    is_called(header[at], column) and spells(row[at].trim(), time)
+    is_called(header[at], column) and spells(row[at].trim(), number)
   }
 }
 

@@ -41,7 +41,7 @@ pub fn render_schedule(week: Week, schedule: Schedule) -> Text {
     Booked seconds, {dates_of(week)} (UTC)
     {format_totals(shares_table(week, schedule.shares))}
     Bookings ({total} {if total == 1 { "second" } else { "seconds" }} in all)
-    {format_spans(bookings_table(schedule.bookings))}
+    {format_spans(bookings_table(schedule))}
     """
 }
 
@@ -169,24 +169,41 @@ fn pass_row(name: Str, pass: Span, minimum: Int) -> List<Text> {
 }
 
 fn shares_table(week: Week, shares: Map<Text, Share>) -> List<List<Text>> {
+  // **Each satellite has one row, with its own share.**
+  claim result.size == 1 + shares.size
+  claim every name, share in shares { result[1..].has(share_row(name, share)) }
+
   var rows: List<List<Text>> = [days_header(week, ["booked", "unusable", "displaced", "visible"])]
-  for name in shares.keys().sorted() { rows.push(share_row(name, shares[name])) }
+  rows.append(shares.keys().sorted().map(name => share_row(name, shares[name])))
   rows
 }
 
 fn share_row(name: Str, share: Share) -> List<Text> {
+  claim result.size == 12 and shows_days(result, share.booked.week, name, share.booked.passes)
+  claim shows(result[9], share.unusable) and shows(result[10], share.displaced)
+  claim shows(result[11], share.visible)
+
   var row = days_row(name, share.booked)
   row.append(["{share.unusable}", "{share.displaced}", "{share.visible}"])
   row
 }
 
-fn bookings_table(bookings: [Booking]) -> List<List<Text>> {
+fn bookings_table(schedule: Schedule) -> List<List<Text>> {
+  // **Each booking has one row.**
+  claim result.size > 0 and result[1..] == schedule.bookings.map(booking => booking_row(booking))
+
   var rows: List<List<Text>> = [["satellite", "from", "to", "seconds"]]
-  rows.append(bookings.map(booking => booking_row(booking)))
+  rows.append(schedule.bookings.map(booking => booking_row(booking)))
   rows
 }
 
 fn booking_row(booking: Booking) -> List<Text> {
+  require is_in_calendar(booking.span.start), is_in_calendar(booking.span.end)
+  claim result.size == if booking.span == booking.pass { 4 } else { 5 }
+  claim result[0] == booking.satellite and shows(result[3], booking.span.end - booking.span.start)
+  claim shows_time(result[1], booking.span.start) and shows_time(result[2], booking.span.end)
+  claim result.size == 4 or result[4] == "CUT"
+
   var row = span_row(booking.satellite, booking.span)
   if booking.is_cut() { row.push("CUT") }
   row

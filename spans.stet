@@ -34,6 +34,10 @@ pub type Timeline { pub readonly spans: List<Span> }
 
 pub spec fn Timeline.has(self, second: Int) -> Bool { covers(@spans, second) }
 
+pub spec fn Timeline.has_all(self, span: Span) -> Bool {
+  every second in span.start..span.end { @has(second) }
+}
+
 // Merges spans that overlap or touch. They may come in any order.
 pub fn Timeline.of(spans: [Span]) -> Timeline {
   claim every second: Int { result.has(second) == covers(spans, second) }
@@ -58,6 +62,14 @@ pub fn Timeline.of(spans: [Span]) -> Timeline {
   }
 
   Timeline { spans: merged }
+}
+
+// Returns the timeline of spans that need no merging.
+internal fn Timeline.of_apart(spans: [Span]) -> Timeline {
+  proved require are_apart(spans)
+  claim result.spans == spans
+
+  Timeline { spans }
 }
 
 // Returns the seconds of `window` that aren't in this timeline.

@@ -64,6 +64,10 @@ fn load_outages(file: cli.File) -> List<Span> {
 }
 
 fn load_priorities(file: cli.File) -> Map<Text, Priority> {
+  claim if succeeds {
+    any read_text(from) returned text { from == file and input.lists_priorities(text, result) }
+  }
+
   text = read_text(file)
   input.read_priorities(text) catch e { fail BadInput { message: "{file.text()}: {e}" } }
 }
@@ -74,6 +78,14 @@ fn book_by(
   minimum: Int,
   turnaround: Turnaround,
 ) -> Schedule {
+  claim if succeeds {
+    any load_priorities(from) returned priorities {
+      from == file and identical(result, booking.book(coverages, priorities, minimum, turnaround))
+    }
+  }
+
+  claim if succeeds { booking.are_shares_of(result.shares, coverages, minimum) }
+
   priorities = load_priorities(file)
   booking.book(coverages, priorities, minimum, turnaround) catch e {
     fail BadInput { message: "{file.text()}: {e}" }
@@ -93,9 +105,22 @@ fn run(options: Options) -> Text {
       }
   }
 
-  claim if succeeds {
+  claim if succeeds and options.book is none {
     any tally(week, _, _) returned coverages {
       result == report.render(week, coverages, options.minimum)
+    }
+  }
+
+  // **What's booked is what was tallied, on the terms that were asked for.**
+  claim if succeeds and options.book is some(file) {
+    any tally(week, _, _) returned coverages {
+      any book_by(from, given, minimum, turnaround) returned schedule {
+        from == file
+          and identical(given, coverages)
+          and minimum == options.minimum
+          and turnaround == options.turnaround
+          and result == report.render_schedule(week, schedule)
+      }
     }
   }
 
