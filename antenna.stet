@@ -86,7 +86,6 @@ internal fn Antenna.offer(edit self, satellite: Str, pass: Span) {
   stretches = @free_stretches(satellite, pass)
   spec before = self
   for at, span in stretches {
-    invariant @minimum == before.minimum and @turnaround == before.turnaround
     invariant every booking: Booking {
       @has(booking)
         == (before.has(booking)
@@ -189,9 +188,6 @@ fn Antenna.follow_shortcuts(edit self, from: Int) -> Int {
   var at = from
   while @shortcuts.get(at) is some(next) {
     invariant from <= at and @by_start.has(at) and @is_full(from, at)
-    invariant every start, end in @shortcuts {
-      start < end and @by_start.has(end) and @is_full(start, end)
-    }
 
     further = @shortcuts.get(next) else return next
     @shortcuts[at] = further

@@ -169,7 +169,6 @@ fn serve(requests: [Request], minimum: Int, turnaround: Turnaround) -> List<Book
 
   var antenna = Antenna.new(minimum, turnaround)
   for at, request in requests {
-    invariant antenna.minimum == minimum and antenna.turnaround == turnaround
     invariant every booking: Booking {
       if antenna.has(booking) {
         is_usable(booking.span, booking.pass, minimum)

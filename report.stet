@@ -90,6 +90,8 @@ fn totals_table(week: Week, satellites: [Satellite], minimum: Int) -> List<List<
   var rows: List<List<Text>> = [totals_header(week)]
   for at, satellite in satellites {
     invariant rows.size == 1 + at and rows[0] == totals_header(week)
+
+    // The rows so far are those of the satellites so far.
     invariant every done in 0..at {
       is_totals_row(rows[1 + done], week, satellites[done], minimum)
     }
@@ -130,6 +132,8 @@ fn days_row(name: Str, coverage: Coverage) -> List<Text> {
   var row: List<Text> = [name]
   for day in 0..7 {
     invariant row.size == 1 + day and row[0] == name
+
+    // The cells so far are those of the days so far.
     invariant every done in 0..day {
       shows(row[1 + done], coverage.passes.count_in(day_span(coverage.week.first_day + done)))
     }

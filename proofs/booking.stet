@@ -97,7 +97,6 @@ proof fn is_in_one_pass(passes: Timeline, span: Span) {
   require span.start < span.end, passes.has_all(span)
   claim any pass in passes.spans { is_within(span, pass) }
 
-  prove passes.has(span.start)
   prove every pass in passes.spans { not passes.has(pass.end) }
 }
 
@@ -197,12 +196,6 @@ proof fn fewer_are_ahead(outcome: Outcome, earlier: Booking, booking: Booking, t
   require is_ahead(earlier, booking, terms)
   claim outcome.count_ahead(earlier, terms) + (if outcome.bookings.has(earlier) { 1 } else { 0 })
     <= outcome.count_ahead(booking, terms)
-
-  prove every other in outcome.bookings {
-    if is_ahead(other, earlier, terms) { is_ahead(other, booking, terms) }
-  }
-
-  prove not is_ahead(earlier, earlier, terms)
 }
 
 // What would block the booking in the other outcome would have blocked it in this one.
@@ -213,7 +206,6 @@ proof fn is_served_in_both(booking: Booking, one: Outcome, other: Outcome, terms
   require other.shares_earlier(one, booking, terms)
   claim any twin in other.bookings { twin.serves(booking.satellite, booking.span) }
 
-  prove is_usable(booking.span, booking.pass, terms.minimum)
   prove every earlier in one.bookings {
     not earlier.blocks(booking.satellite, booking.span, terms.turnaround)
   }
