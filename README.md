@@ -1,7 +1,8 @@
 # Station Coverage Tally
 A library, and a small command, that total each satellite's visible seconds over a ground station
 for a week. They cut each pass to the week, remove the station's outages, merge each satellite's
-overlapping passes, and flag what's then too short to use.
+overlapping passes, and flag what's then too short to use. They can also book those passes on one
+antenna.
 
 ## The command
 Build it with `stet release`, and run it:
@@ -40,6 +41,38 @@ are then missing, and its last cell may be wrong, as when `NOAA 19` becomes `NOA
 It exits with 0 when it has printed the tables, with 2 for a wrong option or file, and with 3 if the
 output couldn't be written. A closed pipe, as with `| head`, ends it quietly with 141.
 
+## Booking one antenna
+With `--book FILE` and `--turnaround SECONDS`, which only come together, it prints what one antenna
+can serve. The turnaround is how long the antenna takes to change satellites, from 0 up.
+
+    $ out/tally example/clash.csv --week 2027-01-04 --minimum 120 --book example/priorities.csv --turnaround 60
+    Booked seconds, 2027-01-04 to 2027-01-10 (UTC)
+    satellite  Mon 04  Tue 05  Wed 06  Thu 07  Fri 08  Sat 09  Sun 10  booked  unusable  displaced  visible
+    Aqua            0       0       0       0       0       0       0       0       100          0      100
+    ISS           240       0       0       0       0       0       0     240         0        360      600
+    NOAA 19       900       0       0       0       0       0       0     900         0          0      900
+
+    Bookings (1140 seconds in all)
+    satellite  from                  to                    seconds
+    ISS        2027-01-04T10:00:00Z  2027-01-04T10:04:00Z      240  CUT
+    NOAA 19    2027-01-04T10:05:00Z  2027-01-04T10:20:00Z      900
+
+The file is CSV with the columns `satellite,priority`, under the same rules as the others. A priority
+is a whole number from 1 up, and 1 goes first. Every satellite in the pass file has to be listed
+once, even if none of its seconds count. Any others are ignored.
+
+The merged passes are taken one at a time: by priority, then by start, then by name. Each loses the
+bookings that other satellites have so far, and the turnaround before and after each of those. Every
+stretch that's left is booked if it's at least `--minimum` long, and is never moved or shortened. A
+satellite needs no turnaround between its own bookings, and the turnaround runs during outages too.
+
+A booking is marked CUT if it's less than its whole merged pass. `unusable` is the seconds of a
+satellite's SHORT passes, and `displaced` is the rest of its seconds that aren't booked.
+
+- **Each week is booked alone.** No turnaround is kept at its edges, so check its last booking
+  against the next week's first.
+- **This order needn't sell the most seconds.** A short pass that goes first can displace a long one.
+
 ## The library
 Add it to your project with `stet add DIR station/tally`, where DIR is this folder, and start from
 `tally` in tally.stet. This program prints `[100, 150, 0, 0, 0, 0, 0] 250 1`:
@@ -62,9 +95,14 @@ fn main() {
 }
 ```
 
-spans.stet has the arithmetic on seconds, and weeks.stet the calendar. input.stet reads the CSV, and
-report.stet lays out the tables. The command is in src/tally/. The readers in input.stet refuse the
-same files as the command, but `tally` itself takes any times.
+To book what `tally` returned, import station/tally/booking and call
+`booking.book(coverages, priorities, minimum, turnaround)`. Its schedule has the `bookings` in order
+of time, and each satellite's totals in `shares`. It fails if a satellite has no priority.
+
+spans.stet has the arithmetic on seconds, weeks.stet the calendar, and antenna.stet the search for
+free time. input.stet reads the CSV, and report.stet lays out the tables. The command is in
+src/tally/. The readers in input.stet refuse the same files as the command, apart from one that
+leaves a satellite out, but `tally` itself takes any times.
 
 ## What's proved
 For any passes and outages, in any order, the library's answer keeps these rules:
@@ -76,20 +114,34 @@ For any passes and outages, in any order, the library's answer keeps these rules
 - A day's total is the number of those seconds that fall on that day, so midnight loses none.
 - The short passes are exactly the merged ones that are under the minimum.
 
-Around that answer:
+For any priorities, minimum and turnaround, the library books that answer if, and only if, every
+satellite has a priority. Then:
+- The antenna never serves two satellites at once, and has its whole turnaround between two different
+  ones. The bookings are in order of time.
+- Each booking is part of one of its satellite's merged passes, and isn't empty or under the minimum.
+- Any part of a merged pass that's long enough is booked for it, unless it's within the turnaround of
+  a booking for another satellite's pass that goes first. So no further booking would fit.
+- A satellite's bookings never depend on the passes of one with a larger priority number.
+- A satellite's bookings add up to `booked`, and so do its days. `unusable` is the seconds of its short
+  passes, and `visible` its weekly total. `displaced` is the rest, and is never negative.
+
+Around those answers:
 - **The week.** It begins at its date's midnight UTC, lasts seven days, and ends at the second that
   the next week begins. Only a date after 9999-12-24 has no week.
-- **The files.** If a file is accepted, each row below its header becomes exactly one pass or outage,
-  with the times and the name that are in that row's columns, and no second column has the heading
-  of one of those. No cell holds a line break, so no row hides another line. No time is after the
-  year 9999. No two of its names look the same, though what counts as looking the same is only
-  tested.
+- **The files.** If a file is accepted, each row below its header becomes exactly one pass, outage or
+  priority, with the numbers and the name that are in that row's columns, and no second column has the
+  heading of one of those. No cell holds a line break, so no row hides another line. No time is after
+  the year 9999, and no satellite has two priorities. No two of its names look the same, though what
+  counts as looking the same is only tested.
 - **The tables' cells.** The totals have one row for each satellite, whose numbers are the seconds
   that count on each day and in the week, and its counts of passes and short passes. The other table
   has one row for each merged pass, with its satellite, its times and its length, and with SHORT
-  exactly if it's under the minimum.
+  exactly if it's under the minimum. With `--book`, each satellite has one row with its own days and
+  totals, and each booking has one with its satellite, its times and its length, and with CUT exactly
+  if it's less than its merged pass.
 - **The command.** It tallies the week and the files that its options name, so a file of outages that
-  can't be read is never taken for none. Once it has accepted its options, it exits with 0 only if it
+  can't be read is never taken for none. With `--book`, it books that tally by the file, the minimum
+  and the turnaround that were given. Once it has accepted its options, it exits with 0 only if it
   has printed the whole report.
 
 No sum in this project's code can overflow, and no index can be out of range.
@@ -98,8 +150,9 @@ The proofs rely on Stet's libraries for the calendar, for what a CSV row is, and
 a time is written. They can't know that a file is complete, or that its times are in seconds.
 
 ## What's only tested
-- That a good file is accepted, and what a bad one is refused with. Generated files of many rows are
-  read back, in any order of columns, quoting and line endings, and with any other columns.
+- That a good file is accepted, and what a bad one is refused with, including which satellite is
+  named for having no priority. Generated files of many rows are read back, in any order of columns,
+  quoting and line endings, and with any other columns.
 - That the rows which the proofs speak of are the file's lines, less the empty ones. Files of good,
   empty and stray-quoted lines are compared with reading each line alone.
 - Which names look the same: those that differ only by invisible characters, by spaces or by how an
@@ -108,8 +161,11 @@ a time is written. They can't know that a file is complete, or that its times ar
 - The step from the cells to the printed text, in `render`: handing each table the satellites and the
   minimum, the headings and their dates, the order of the satellites, and the columns. The command's
   output is compared with a model that has its own calendar, on generated weeks, and with the end of
-  a month, a leap day or a new year on each day of the week.
+  a month, a leap day or a new year on each day of the week. The same step in
+  `render_schedule`, with the sum in its title, is compared with the model on generated passes.
 - A large week. test/large.py runs the built command on 710,000 passes, checks that all of its printed
   numbers add up, and compares 100 satellites with a model that marks each second of the week.
-- Both examples on this page, which test/readme.py runs as they're written, the library's in a
+- How fast booking is. test/large_booking.py books two weeks of a million passes each, and checks every
+  row. In one, 880,000 long passes wait behind 120,000 bookings.
+- The examples on this page, which test/readme.py runs as they're written, the library's in a
   project of its own.

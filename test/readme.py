@@ -1,5 +1,5 @@
 #!/usr/bin/env python3
-# Runs both of README.md's examples as they're written there, and expects what it says they print.
+# Runs README.md's examples as they're written there, and expects what it says they print.
 import os
 import pathlib
 import re
@@ -15,17 +15,24 @@ readme = (project / "README.md").read_text()
 WHOLE_COMMAND = """\
 import time
 import station/tally { tally }
+import station/tally/booking
 import station/tally/input
 import station/tally/report
 import station/tally/weeks { Week }
 
 const passes_file: Str = embed "passes.csv"
 const outages_file: Str = embed "outages.csv"
+const clash_file: Str = embed "clash.csv"
+const priorities_file: Str = embed "priorities.csv"
 
 fn main() {
   week = Week.starting(time.Date { year: 2027, month: 1, day: 4 }) else panic("it ends in 2027")
   coverages = tally(week, input.read_passes(passes_file), input.read_outages(outages_file))
   Console.print(report.render(week, coverages, 120))
+
+  clash = tally(week, input.read_passes(clash_file), [])
+  schedule = booking.book(clash, input.read_priorities(priorities_file), 120, 60)
+  Console.print(report.render_schedule(week, schedule))
 }
 """
 
@@ -40,8 +47,11 @@ def expect_output(command, folder, expected):
     assert (ran.returncode, ran.stdout) == (0, expected), (ran, expected)
 
 
-arguments, tables = find_one(r"\n    \$ out/tally ([^\n]*)\n(.*?\n)\n(?! )")
-expect_output([os.environ["PROGRAM"], *shlex.split(arguments)], project, textwrap.dedent(tables))
+runs = re.findall(r"\n    \$ out/tally ([^\n]*)\n(.*?\n)\n(?! )", readme, re.DOTALL)
+assert len(runs) == 2
+for arguments, tables in runs:
+    command = [os.environ["PROGRAM"], *shlex.split(arguments)]
+    expect_output(command, project, textwrap.dedent(tables))
 
 # The library's example runs in a project of its own, as a user's program would.
 with tempfile.TemporaryDirectory() as scratch:
@@ -55,6 +65,7 @@ with tempfile.TemporaryDirectory() as scratch:
 
     # With what the library makes public, a user can print all that the command does.
     (user / "src/main.stet").write_text(WHOLE_COMMAND)
-    for file in ["passes.csv", "outages.csv"]:
+    for file in ["passes.csv", "outages.csv", "clash.csv", "priorities.csv"]:
         shutil.copy(project / "example" / file, user / "src")
-    expect_output(["stet", "run", "src/main.stet"], user, textwrap.dedent(tables) + "\n")
+    all_tables = "".join(textwrap.dedent(tables) + "\n" for _, tables in runs)
+    expect_output(["stet", "run", "src/main.stet"], user, all_tables)
