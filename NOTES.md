@@ -1,10 +1,18 @@
 # Notes
 
 ## Open questions
-None.
+- **In minutes, may an amount be rounded the other way so that its row adds up?** The ticket asks for
+  the nearest minute, but two passes of 90 seconds would then show 2 and 2 with a total of 3, against
+  rules 1 and 14. Those rules are kept, so the passes show 2 and 1. Wherever the nearest minutes add
+  up, they're what's shown.
+- **In minutes, should the bookings of all satellites add up to their title?** They needn't: two
+  satellites with 90 seconds each show 2 and 2, under "3 minutes in all". No rule covers that sum, so
+  each is the nearest minute, as the ticket asks. To make them agree, one customer's minutes would
+  have to depend on another's.
 
 ## Rules that must always hold
-1. A satellite's pass durations add up exactly to its weekly total, and so do its daily totals.
+1. A satellite's pass durations add up exactly to its weekly total, and so do its daily totals,
+   in seconds and in minutes.
 2. No second of a satellite is counted twice, however its passes overlap.
 3. No counted second falls inside an outage or outside the week.
 4. No second is lost: every other second that a satellite was in view is counted for it, and no
@@ -23,9 +31,12 @@ None.
 13. Every booked second counts as visible for its satellite, and no booking is empty or shorter than
     the minimum.
 14. A satellite's bookings add up exactly to `booked`, and so do its days. `booked`, `unusable` and
-    `displaced` add up to `visible`.
+    `displaced` add up to `visible`. That's so in seconds and in minutes.
 15. No usable time goes unsold: no further booking would fit.
 16. A satellite's bookings never depend on the passes of one with a larger priority number.
+17. No amount in minutes is a whole minute or more away from the seconds that it stands for.
+18. `--minutes` changes only how amounts are shown. The same passes and bookings are listed, in the
+    same order, with the same times and the same SHORT and CUT marks.
 
 ## Other rules
 - Passes that touch, where one sets at the second that the next rises, merge into one.
@@ -64,3 +75,9 @@ None.
 - A name in the priority file has to be exactly the pass file's. One that only looks the same doesn't
   list that satellite.
 - The files are checked in the order passes, outages, priorities, and a missing satellite comes last.
+- In minutes, `total`, `booked`, `visible` and the title of the bookings are always the nearest minute,
+  with half a minute going up. So are the parts of a total, unless they then wouldn't add up to it.
+- Where they wouldn't, as few parts as possible are rounded the other way. Those with the most seconds
+  over a whole minute go up, and among equals the earlier, or `unusable` before `displaced`.
+- A satellite's days and its passes are rounded separately, so in minutes one day's passes needn't add
+  up to that day. The same goes for its bookings.
