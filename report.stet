@@ -1,5 +1,6 @@
 // Lays out a week's coverage as two tables: each satellite's totals, and then its merged passes.
-// A schedule has two of its own: each satellite's share, and then the bookings.
+// A schedule has two of its own: each satellite's share, and then the bookings. Amounts of
+// time are in seconds or minutes, and in either a satellite's amounts add up.
 
 pub module
 
@@ -11,6 +12,7 @@ import ./antenna { Booking }
 import ./booking { Schedule, Share }
 import ./tally { Coverage, is_short }
 import ./spans { Span, Timeline }
+import ./units { Unit }
 import ./weeks { Week, day_span }
 
 const weekday_names: [Str; 7] = ["Mon", "Tue", "Wed", "Thu", "Fri", "Sat", "Sun"]
@@ -18,30 +20,35 @@ const weekday_names: [Str; 7] = ["Mon", "Tue", "Wed", "Thu", "Fri", "Sat", "Sun"
 type Satellite { name: Str, coverage: read Coverage }
 
 // Satellites are listed by name, and passes of under `minimum` seconds are flagged.
-pub fn render(week: Week, coverages: Map<Text, Coverage>, minimum: Int) -> Text {
+pub fn render(
+  week: Week,
+  coverages: Map<Text, Coverage>,
+  minimum: Int,
+  unit: Unit = :seconds,
+) -> Text {
   // The days are headed by `week`, and filled by each coverage's own.
   proved require every _, coverage in coverages { coverage.week == week }
 
   satellites = by_name(coverages)
   """
-    Visible seconds, {dates_of(week)} (UTC)
-    {format_totals(totals_table(week, satellites, minimum))}
+    Visible {unit.name}, {dates_of(week)} (UTC)
+    {format_totals(totals_table(week, satellites, minimum, unit))}
     Merged passes (SHORT is under {minimum.with_noun("second", "seconds")})
-    {format_spans(passes_table(satellites, minimum))}
+    {format_spans(passes_table(satellites, minimum, unit))}
     """
 }
 
 // Satellites are listed by name, and bookings of less than a whole merged pass are marked.
-pub fn render_schedule(week: Week, schedule: Schedule) -> Text {
+pub fn render_schedule(week: Week, schedule: Schedule, unit: Unit = :seconds) -> Text {
   // The days are headed by `week`, and filled by each share's own.
   proved require every _, share in schedule.shares { share.booked.week == week }
 
-  total = schedule.total()
+  total = unit.round(schedule.total())
   """
-    Booked seconds, {dates_of(week)} (UTC)
-    {format_totals(shares_table(week, schedule.shares))}
-    Bookings ({total} {if total == 1 { "second" } else { "seconds" }} in all)
-    {format_spans(bookings_table(schedule))}
+    Booked {unit.name}, {dates_of(week)} (UTC)
+    {format_totals(shares_table(week, schedule.shares, unit))}
+    Bookings ({total} {if total == 1 { unit.singular } else { unit.name }} in all)
+    {format_spans(bookings_table(schedule, unit))}
     """
 }
 
@@ -78,13 +85,13 @@ fn by_name(coverages: Map<Text, Coverage>) -> List<Satellite> {
   satellites
 }
 
-fn totals_table(week: Week, satellites: [Satellite], minimum: Int) -> List<List<Text>> {
+fn totals_table(week: Week, satellites: [Satellite], minimum: Int, unit: Unit) -> List<List<Text>> {
   proved require every satellite in satellites { satellite.coverage.week == week }
 
   // **The numbers that an operator bills from are the seconds that count.**
   claim result.size == 1 + satellites.size and result[0] == totals_header(week)
   claim every at, satellite in satellites {
-    is_totals_row(result[1 + at], week, satellite, minimum)
+    is_totals_row(result[1 + at], week, satellite, minimum, unit)
   }
 
   var rows: List<List<Text>> = [totals_header(week)]
@@ -93,10 +100,10 @@ fn totals_table(week: Week, satellites: [Satellite], minimum: Int) -> List<List<
 
     // The rows so far are those of the satellites so far.
     invariant every done in 0..at {
-      is_totals_row(rows[1 + done], week, satellites[done], minimum)
+      is_totals_row(rows[1 + done], week, satellites[done], minimum, unit)
     }
 
-    rows.push(totals_row(satellite, minimum))
+    rows.push(totals_row(satellite, minimum, unit))
   }
 
   rows
@@ -115,108 +122,148 @@ fn days_header(week: Week, last_headings: List<Text>) -> List<Text> {
   header
 }
 
-fn totals_row(satellite: Satellite, minimum: Int) -> List<Text> {
-  claim is_totals_row(result, satellite.coverage.week, satellite, minimum)
+fn totals_row(satellite: Satellite, minimum: Int, unit: Unit) -> List<Text> {
+  claim is_totals_row(result, satellite.coverage.week, satellite, minimum, unit)
 
   coverage = satellite.coverage
-  var row = days_row(satellite.name, coverage)
+  var row = days_row(satellite.name, coverage, unit)
   row.push("{coverage.passes.spans.size}")
   row.push("{coverage.short_passes(minimum).size}")
   row
 }
 
 // Returns the cells that both kinds of totals begin with: the name, each day, and the week.
-fn days_row(name: Str, coverage: Coverage) -> List<Text> {
-  claim result.size == 9 and shows_days(result, coverage.week, name, coverage.passes)
+fn days_row(name: Str, coverage: Coverage, unit: Unit) -> List<Text> {
+  claim result.size == 9 and shows_days(result, coverage.week, name, coverage.passes, unit)
 
+  total = unit.round(coverage.total)
+  daily = List.filled_by(7, day => Size(coverage.daily[coverage.week.first_day + day]))
   var row: List<Text> = [name]
-  for day in 0..7 {
-    invariant row.size == 1 + day and row[0] == name
-
-    // The cells so far are those of the days so far.
-    invariant every done in 0..day {
-      shows(row[1 + done], coverage.passes.count_in(day_span(coverage.week.first_day + done)))
-    }
-
-    row.push("{coverage.daily[coverage.week.first_day + day]}")
-  }
-
-  row.push("{coverage.total}")
+  for amount in unit.round_parts(daily, total) { row.push("{amount}") }
+  row.push("{total}")
   row
 }
 
-fn passes_table(satellites: [Satellite], minimum: Int) -> List<List<Text>> {
+// Returns the length of each of the coverage's passes. They add up to the total in its row.
+fn lengths_of(coverage: Coverage, unit: Unit) -> List<Size> {
+  claim result.size == coverage.passes.spans.size
+  claim every at, pass in coverage.passes.spans { unit.is_near(result[at], pass.end - pass.start) }
+
+  seconds = coverage.passes.spans.map(pass => Size(pass.seconds()))
+  unit.round_parts(seconds, unit.round(coverage.total))
+}
+
+fn passes_table(satellites: [Satellite], minimum: Int, unit: Unit) -> List<List<Text>> {
   // **Each merged pass has one row, under its own satellite's name.**
   claim result.size > 0
-    and result[1..] == satellites.flat_map(satellite => {
-      satellite.coverage.passes.spans.map(pass => pass_row(satellite.name, pass, minimum))
-    })
+    and result[1..] == satellites.flat_map(satellite => pass_rows(satellite, minimum, unit))
 
-  var rows: List<List<Text>> = [["satellite", "from", "to", "seconds"]]
-  for Satellite { name, coverage } in satellites {
-    rows.append(coverage.passes.spans.map(pass => pass_row(name, pass, minimum)))
-  }
-
+  var rows: List<List<Text>> = [["satellite", "from", "to", unit.name]]
+  for satellite in satellites { rows.append(pass_rows(satellite, minimum, unit)) }
   rows
 }
 
-fn pass_row(name: Str, pass: Span, minimum: Int) -> List<Text> {
+fn pass_rows(satellite: Satellite, minimum: Int, unit: Unit) -> List<List<Text>> {
+  claim result.size == satellite.coverage.passes.spans.size
+  claim every at, pass in satellite.coverage.passes.spans {
+    result[at] == pass_row(satellite.name, pass, lengths_of(satellite.coverage, unit)[at], minimum)
+  }
+
+  passes = satellite.coverage.passes.spans
+  lengths = lengths_of(satellite.coverage, unit)
+  List.filled_by(passes.size, at => pass_row(satellite.name, passes[at], lengths[at], minimum))
+}
+
+fn pass_row(name: Str, pass: Span, length: Int, minimum: Int) -> List<Text> {
   require is_in_calendar(pass.start), is_in_calendar(pass.end)
   claim result.size == if pass.end - pass.start < minimum { 5 } else { 4 }
-  claim result[0] == name and shows(result[3], pass.end - pass.start)
+  claim result[0] == name and shows(result[3], length)
   claim shows_time(result[1], pass.start) and shows_time(result[2], pass.end)
   claim result.size == 4 or result[4] == "SHORT"
 
-  var row = span_row(name, pass)
+  var row = span_row(name, pass, length)
   if is_short(pass, minimum) { row.push("SHORT") }
   row
 }
 
-fn shares_table(week: Week, shares: Map<Text, Share>) -> List<List<Text>> {
+fn shares_table(week: Week, shares: Map<Text, Share>, unit: Unit) -> List<List<Text>> {
   // **Each satellite has one row, with its own share.**
   claim result.size == 1 + shares.size
-  claim every name, share in shares { result[1..].has(share_row(name, share)) }
+  claim every name, share in shares { result[1..].has(share_row(name, share, unit)) }
 
   var rows: List<List<Text>> = [days_header(week, ["booked", "unusable", "displaced", "visible"])]
-  rows.append(shares.keys().sorted().map(name => share_row(name, shares[name])))
+  rows.append(shares.keys().sorted().map(name => share_row(name, shares[name], unit)))
   rows
 }
 
-fn share_row(name: Str, share: Share) -> List<Text> {
-  claim result.size == 12 and shows_days(result, share.booked.week, name, share.booked.passes)
-  claim shows(result[9], share.unusable) and shows(result[10], share.displaced)
-  claim shows(result[11], share.visible)
+fn share_row(name: Str, share: Share, unit: Unit) -> List<Text> {
+  claim result.size == 12 and shows_days(result, share.booked.week, name, share.booked.passes, unit)
+  claim shows_amount(result[9], share.unusable, unit)
+    and shows_amount(result[10], share.displaced, unit)
+  claim shows_amount(result[11], share.visible, unit)
 
-  var row = days_row(name, share.booked)
-  row.append(["{share.unusable}", "{share.displaced}", "{share.visible}"])
+  // `booked` is what's sold, so it keeps its nearest amount and the other two parts give way.
+  visible = unit.round(share.visible)
+  unsold = visible - unit.round(share.booked.total)
+  amounts = unit.round_parts([Size(share.unusable), Size(share.displaced)], unsold)
+  var row = days_row(name, share.booked, unit)
+  row.append(["{amounts[0]}", "{amounts[1]}", "{visible}"])
   row
 }
 
-fn bookings_table(schedule: Schedule) -> List<List<Text>> {
+fn bookings_table(schedule: Schedule, unit: Unit) -> List<List<Text>> {
   // **Each booking has one row.**
-  claim result.size > 0 and result[1..] == schedule.bookings.map(booking => booking_row(booking))
+  claim result.size == 1 + schedule.bookings.size
+  claim every at, booking in schedule.bookings {
+    result[1 + at] == booking_row(booking, booking_lengths(schedule, unit)[at])
+  }
 
-  var rows: List<List<Text>> = [["satellite", "from", "to", "seconds"]]
-  rows.append(schedule.bookings.map(booking => booking_row(booking)))
+  lengths = booking_lengths(schedule, unit)
+  var rows: List<List<Text>> = [["satellite", "from", "to", unit.name]]
+  for at, booking in schedule.bookings { rows.push(booking_row(booking, lengths[at])) }
   rows
 }
 
-fn booking_row(booking: Booking) -> List<Text> {
+// Returns the length of each booking. A satellite's are rounded together, to add up to `booked`.
+fn booking_lengths(schedule: Schedule, unit: Unit) -> List<Size> {
+  claim result.size == schedule.bookings.size
+  claim every at, booking in schedule.bookings {
+    unit.is_near(result[at], booking.span.end - booking.span.start)
+  }
+
+  // Seconds need no rounding, so they're spared the lookups by name.
+  if unit is :seconds {
+    return schedule.bookings.map(booking => Size(booking.span.seconds()))
+  }
+
+  own_lengths =
+    Map.of(schedule.shares.keys(), name => (name, lengths_of(schedule.shares[name].booked, unit)))
+  var lengths = List<Size>(), listed = Map<Str, Int>()
+  for booking in schedule.bookings {
+    edit count = listed.get_or_insert(booking.satellite, 0)
+    lengths.push(own_lengths[booking.satellite][count])
+    count += 1
+  }
+
+  lengths
+}
+
+fn booking_row(booking: Booking, length: Int) -> List<Text> {
   require is_in_calendar(booking.span.start), is_in_calendar(booking.span.end)
   claim result.size == if booking.span == booking.pass { 4 } else { 5 }
-  claim result[0] == booking.satellite and shows(result[3], booking.span.end - booking.span.start)
+  claim result[0] == booking.satellite and shows(result[3], length)
   claim shows_time(result[1], booking.span.start) and shows_time(result[2], booking.span.end)
   claim result.size == 4 or result[4] == "CUT"
 
-  var row = span_row(booking.satellite, booking.span)
+  var row = span_row(booking.satellite, booking.span, length)
   if booking.is_cut() { row.push("CUT") }
   row
 }
 
-fn span_row(name: Str, span: Span) -> List<Text> {
+fn span_row(name: Str, span: Span, length: Int) -> List<Text> {
   require is_in_calendar(span.start), is_in_calendar(span.end)
 
-  [name, timestamp(span.start), timestamp(span.end), "{span.seconds()}"]
+  [name, timestamp(span.start), timestamp(span.end), "{length}"]
 }
 
 fn is_in_calendar(second: Int) -> Bool {
@@ -239,6 +286,11 @@ fn timestamp(second: Int) -> Text {
 // Whether the cell reads as this number.
 spec fn shows(cell: Str, number: Int) -> Bool { parsed_int(cell) == number }
 
+// Whether the cell reads as an amount that's less than one unit from these seconds.
+spec fn shows_amount(cell: Str, seconds: Int, unit: Unit) -> Bool {
+  parsed_int(cell) is some(amount) and unit.is_near(amount, seconds)
+}
+
 // Whether the cell reads as this Unix second.
 spec fn shows_time(cell: Str, second: Int) -> Bool {
   time.parsed_timestamp(cell) is some((seconds, nanos, _)) and seconds == second and nanos == 0
@@ -246,21 +298,27 @@ spec fn shows_time(cell: Str, second: Int) -> Bool {
 
 // Whether the row begins with the name, and the timeline's seconds on each of the week's days and
 // in all of it.
-spec fn shows_days(row: [Text], week: Week, name: Str, seconds: Timeline) -> Bool {
+spec fn shows_days(row: [Text], week: Week, name: Str, seconds: Timeline, unit: Unit) -> Bool {
   row.size >= 9
     and row[0] == name
     and (every day in 0..7 {
-      shows(row[1 + day], seconds.count_in(day_span(week.first_day + day)))
+      shows_amount(row[1 + day], seconds.count_in(day_span(week.first_day + day)), unit)
     })
-    and shows(row[8], seconds.count_in(week.span()))
+    and shows_amount(row[8], seconds.count_in(week.span()), unit)
 }
 
 // Whether the row has the satellite's name, the seconds that count on each of the week's days and
 // in all of it, and how many passes and short passes there are.
-spec fn is_totals_row(row: [Text], week: Week, satellite: Satellite, minimum: Int) -> Bool {
+spec fn is_totals_row(
+  row: [Text],
+  week: Week,
+  satellite: Satellite,
+  minimum: Int,
+  unit: Unit,
+) -> Bool {
   passes = satellite.coverage.passes
   row.size == 11
-    and shows_days(row, week, satellite.name, passes)
+    and shows_days(row, week, satellite.name, passes, unit)
     and shows(row[9], passes.spans.size)
     and shows(row[10], passes.spans.count(pass => pass.end - pass.start < minimum))
 }

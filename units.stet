@@ -51,3 +51,13 @@ fn share_minutes(parts: [Size], total: i128) -> List<Size> {
 
   minutes
 }
+
+// ## The terms of the claims
+
+// Whether the amount is less than one unit from these seconds. So in seconds it's exact.
+internal spec fn Unit.is_near(self, amount: Int, seconds: Int) -> Bool {
+  match self {
+    :seconds => amount == seconds
+    :minutes => -60 < amount * 60 - seconds < 60
+  }
+}
