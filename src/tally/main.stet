@@ -1,4 +1,5 @@
 // tally PASSES --week DATE --minimum SECONDS [--outages FILE] [--book FILE --turnaround SECONDS]
+//   [--minutes]
 //
 // Reads a week's passes and outages, and prints what the library makes of them.
 must be proved
@@ -14,6 +15,7 @@ import tally/booking { Priority, Schedule }
 import tally/input
 import tally/report
 import tally/spans { Span }
+import tally/units { Unit }
 import tally/weeks { Week }
 
 // Totals each satellite's visible seconds for a week. Times in the files are Unix seconds.
@@ -24,6 +26,7 @@ data Options {
   outages: cli.File?,  // a CSV file with the columns start and end
   book: cli.File?,  // book one antenna, by a CSV file with the columns satellite and priority
   turnaround: Turnaround?,  // how long the antenna takes to change satellites
+  minutes: Bool,  // show amounts of time in whole minutes
 } where (book is none) == (turnaround is none), "--book and --turnaround only come together"
 
 type Minimum = Int where it >= 0, "can't be negative"
@@ -33,6 +36,10 @@ Options is cli.Cli {
   week as "--week DATE",
   minimum as "--minimum SECONDS",
   turnaround as "--turnaround SECONDS"
+}
+
+fn Options.unit(self) -> Unit {
+  if @minutes { :minutes } else { :seconds }
 }
 
 type BadInput { message: Text }
@@ -107,7 +114,7 @@ fn run(options: Options) -> Text {
 
   claim if succeeds and options.book is none {
     any tally(week, _, _) returned coverages {
-      result == report.render(week, coverages, options.minimum)
+      result == report.render(week, coverages, options.minimum, options.unit())
     }
   }
 
@@ -119,7 +126,7 @@ fn run(options: Options) -> Text {
           and identical(given, coverages)
           and minimum == options.minimum
           and turnaround == options.turnaround
-          and result == report.render_schedule(week, schedule)
+          and result == report.render_schedule(week, schedule, options.unit())
       }
     }
   }
@@ -130,10 +137,18 @@ fn run(options: Options) -> Text {
   outages = if options.outages is some(file) { load_outages(file) } else { List<Span>() }
   coverages = tally(week, passes, outages)
   if options.book is some(file) and options.turnaround is some(turnaround) {
-    report.render_schedule(week, book_by(file, coverages, options.minimum, turnaround))
+    schedule = book_by(file, coverages, options.minimum, turnaround)
+    report.render_schedule(week, schedule, options.unit())
   } else {
-    report.render(week, coverages, options.minimum)
+    report.render(week, coverages, options.minimum, options.unit())
   }
+}
+
+// Whether the command line has the flag more than once. After `--`, it would be a file's name.
+fn is_repeated(flag: Str) -> Bool {
+  args = Env.args()
+  end = args.find_where(arg => arg == "--") else args.size
+  args[..end].count(arg => arg == flag) > 1
 }
 
 fn main() -> u8 {
@@ -148,6 +163,13 @@ fn main() -> u8 {
 
   // A second --outages is refused, since letting it replace the first would count time that's down.
   options = cli.read<Options>("tally", reject_repeats: true) catch e { return cli.report(e) }
+
+  // `reject_repeats` lets a flag through, and a List of them would be "can be repeated" in the
+  // help.
+  if is_repeated("--minutes") {
+    return io.report(2, "tally: --minutes was given twice (see --help)")
+  }
+
   tables = run(options) catch e {
     return io.report(2, "tally: {system.unquoted_line(e.message)}")
   }

@@ -549,3 +549,148 @@ test "the bookings match the model" (
       == model.booked_tables(first, passes, outages, minimum, terms)
   })
 }
+
+// ## Minutes
+
+// The files' rows are given as for `run_booking`.
+fn run_tally(passes: Str, options: Str = "--minutes", outages: Str = "") -> CommandResult {
+  write_file("passes", "satellite,rise,set\n{passes.replace(";", "\n")}")
+  write_file("outages", "start,end\n{outages.replace(";", "\n")}")
+  run_command("passes --outages outages {this_week} {options}")
+}
+
+const uneven: Str =
+  "ISS,1799056800,1799057420;NOAA 19,1799057100,1799058040;Aqua,1799058600,1799058700"
+
+test "the visible tables are shown in minutes" with scenarios {
+  tables = """
+    Visible minutes, 2027-01-04 to 2027-01-10 (UTC)
+    satellite  Mon 04  Tue 05  Wed 06  Thu 07  Fri 08  Sat 09  Sun 10  total  passes  short
+    Aqua            2       0       0       0       0       0       0      2       1      1
+    ISS            10       0       0       0       0       0       0     10       1      0
+    NOAA 19        16       0       0       0       0       0       0     16       1      0
+
+    Merged passes (SHORT is under 120 seconds)
+    satellite  from                  to                    minutes
+    Aqua       2027-01-04T10:30:00Z  2027-01-04T10:31:40Z        2  SHORT
+    ISS        2027-01-04T10:00:00Z  2027-01-04T10:10:20Z       10
+    NOAA 19    2027-01-04T10:05:00Z  2027-01-04T10:20:40Z       16
+
+    """
+  with_tool(() => { expect run_tally(uneven) == CommandResult { stdout: tables } })
+}
+
+test "the booked tables are shown in minutes" with scenarios {
+  tables = """
+    Booked minutes, 2027-01-04 to 2027-01-10 (UTC)
+    satellite  Mon 04  Tue 05  Wed 06  Thu 07  Fri 08  Sat 09  Sun 10  booked  unusable  displaced  visible
+    Aqua            0       0       0       0       0       0       0       0         2          0        2
+    ISS             4       0       0       0       0       0       0       4         0          6       10
+    NOAA 19        16       0       0       0       0       0       0      16         0          0       16
+
+    Bookings (20 minutes in all)
+    satellite  from                  to                    minutes
+    ISS        2027-01-04T10:00:00Z  2027-01-04T10:04:00Z        4  CUT
+    NOAA 19    2027-01-04T10:05:00Z  2027-01-04T10:20:40Z       16
+
+    """
+  with_tool(() => {
+    expect run_booking(uneven, clash_ranks, "{usual_limits} --minutes")
+      == CommandResult { stdout: tables }
+  })
+}
+
+test "half a minute goes up, and a pass of 0 minutes is still listed" with scenarios {
+  passes = "A,1799056800,1799056829;B,1799056800,1799056830;"
+    + "C,1799056800,1799056889;D,1799056800,1799056890"
+  with_tool(() => {
+    expect rows_of(run_tally(passes)) == [
+      "A 0 0 0 0 0 0 0 0 1 1",
+      "B 1 0 0 0 0 0 0 1 1 1",
+      "C 1 0 0 0 0 0 0 1 1 1",
+      "D 2 0 0 0 0 0 0 2 1 1",
+      "Merged passes (SHORT is under 120 seconds)",
+      "A 2027-01-04T10:00:00Z 2027-01-04T10:00:29Z 0 SHORT",
+      "B 2027-01-04T10:00:00Z 2027-01-04T10:00:30Z 1 SHORT",
+      "C 2027-01-04T10:00:00Z 2027-01-04T10:01:29Z 1 SHORT",
+      "D 2027-01-04T10:00:00Z 2027-01-04T10:01:30Z 2 SHORT",
+    ]
+  })
+}
+
+test "minutes are split at midnight and by an outage" with scenarios {
+  passes = "ISS,1799107000,1799107500;GEO,0,253402300799"
+  with_tool(() => {
+    expect rows_of(run_tally(passes, outages: "1799107320,1799107380")) == [
+      "GEO 1440 1439 1440 1440 1440 1440 1440 10079 2 0",
+      "ISS 3 4 0 0 0 0 0 7 2 0",
+      "Merged passes (SHORT is under 120 seconds)",
+      "GEO 2027-01-04T00:00:00Z 2027-01-05T00:02:00Z 1442",
+      "GEO 2027-01-05T00:03:00Z 2027-01-11T00:00:00Z 8637",
+      "ISS 2027-01-04T23:56:40Z 2027-01-05T00:02:00Z 5",
+      "ISS 2027-01-05T00:03:00Z 2027-01-05T00:05:00Z 2",
+    ]
+  })
+}
+
+test "a booking is CUT though it lost less than half a minute" with scenarios {
+  passes = "A,1799056800,1799057400;B,1799057450,1799058050"
+  with_tool(() => {
+    expect rows_of(run_booking(passes, "A,1;B,2", "{usual_limits} --minutes")) == [
+      "A 10 0 0 0 0 0 0 10 0 0 10",
+      "B 10 0 0 0 0 0 0 10 0 0 10",
+      "Bookings (20 minutes in all)",
+      "A 2027-01-04T10:00:00Z 2027-01-04T10:10:00Z 10",
+      "B 2027-01-04T10:11:00Z 2027-01-04T10:20:50Z 10 CUT",
+    ]
+  })
+}
+
+test "the title counts one minute, or none above the bare headings" with scenarios {
+  pass = "A,1799056800,1799056870"
+  with_tool(() => {
+    expect rows_of(run_booking(pass, "A,1", "--minimum 60 --turnaround 60 --minutes"))[1]
+      == "Bookings (1 minute in all)"
+
+    unbooked = run_booking(pass, "A,1", "--minimum 71 --turnaround 60 --minutes")
+    expect rows_of(unbooked) == ["A 0 0 0 0 0 0 0 0 1 0 1", "Bookings (0 minutes in all)"]
+    expect unbooked.stdout.ends_with("in all)\nsatellite  from  to  minutes\n")
+  })
+}
+
+test "a booking of 0 minutes is still listed" with scenarios {
+  limits = "--minimum 1 --turnaround 60 --minutes"
+  with_tool(() => {
+    expect rows_of(run_booking("A,1799056800,1799056829", "A,1", limits))[1..]
+      == ["Bookings (0 minutes in all)", "A 2027-01-04T10:00:00Z 2027-01-04T10:00:29Z 0"]
+  })
+}
+
+test "the tables are in seconds without --minutes" with scenarios {
+  with_tool(() => {
+    ran = run_tally(uneven, "")
+    expect ran.stdout.starts_with("Visible seconds,")
+    expect rows_of(ran)[..3] == [
+      "Aqua 100 0 0 0 0 0 0 100 1 1",
+      "ISS 620 0 0 0 0 0 0 620 1 0",
+      "NOAA 19 940 0 0 0 0 0 0 940 1 0",
+    ]
+  })
+}
+
+test "--minutes is refused a second time, or with a value" with scenarios {
+  with_tool(() => {
+    expect run_tally(uneven, "--minutes --minutes")
+      == refusal("--minutes was given twice (see --help)")
+    expect run_tally(uneven, "--minutes=1")
+      == refusal("--minutes doesn't take a value (see --help)")
+  })
+}
+
+test "a file called --minutes isn't a second use of the option" with scenarios {
+  with_tool(() => {
+    write_file("--minutes", monday_pass)
+    expect rows_of(run_command("{this_week} --minutes -- --minutes"))[0]
+      == "ISS 10 0 0 0 0 0 0 10 1 0"
+  })
+}
