@@ -1,7 +1,7 @@
 // These tests run the real main on a simulated machine.
 import csv
 import server/scenarios { CommandResult, run_command, write_file }
-import ./model { Day, Row }
+import ./model { Day, Row, Scale }
 
 const example_passes: [u8] = embed "../../example/passes.csv"
 const example_outages: [u8] = embed "../../example/outages.csv"
@@ -252,7 +252,12 @@ test "a damaged file gives tables or a message, and never both" (position: u16, 
 
 const day = 86_400
 
-// Runs the command on rows whose times are seconds from the start of the week.
+fn option_for(scale: Scale) -> Str {
+  if scale is :minute { " --minutes" } else { "" }
+}
+
+// Runs the command, with and without --minutes, on rows whose times are seconds from the start of
+// the week.
 fn expect_model_tables(first: Day, passes: [Row], outages: [Row], minimum: Int) {
   midnight = first.midnight()
   for (file, header, rows) in [
@@ -263,15 +268,19 @@ fn expect_model_tables(first: Day, passes: [Row], outages: [Row], minimum: Int) 
     write_file(file, "{header}\n{lines.join("")}")
   }
 
-  ran = run_command("passes --outages outages --week {first.text()} --minimum {minimum}")
-  if (passes + outages).any(row => row.is_too_late(first)) {
-    expect ran.exit_code == 2 and ran.stdout.is_empty() and ran.stderr.contains("milliseconds")
-    return
-  }
+  for scale in Scale.all {
+    ran = run_command(
+      "passes --outages outages --week {first.text()} --minimum {minimum}{option_for(scale)}"
+    )
+    if (passes + outages).any(row => row.is_too_late(first)) {
+      expect ran.exit_code == 2 and ran.stdout.is_empty() and ran.stderr.contains("milliseconds")
+      continue
+    }
 
-  expect ran.exit_code == 0 and ran.stderr.is_empty()
-  expect ran.stdout.lines().map(line => line.words().list().join(" "))
-    == model.tables(first, passes, outages, minimum)
+    expect ran.exit_code == 0 and ran.stderr.is_empty()
+    expect ran.stdout.lines().map(line => line.words().list().join(" "))
+      == model.tables(first, passes, outages, minimum, scale)
+  }
 }
 
 // 1900 and 2100 have no leap day, though 0 and 2000 do. Times are negative before 1970, and pass
@@ -537,16 +546,18 @@ test "the bookings match the model" (
   }
 
   with_tool(() => {
-    ran = run_booking(
-      passes.map(row => "{row.satellite},{midnight + row.start},{midnight + row.end}").join(";"),
-      terms.priorities.map((name, priority) => "{name},{priority}").join(";"),
-      "--minimum {minimum} --turnaround {terms.turnaround}",
-      outages.map(row => "{midnight + row.start},{midnight + row.end}").join(";"),
-    )
+    for scale in Scale.all {
+      ran = run_booking(
+        passes.map(row => "{row.satellite},{midnight + row.start},{midnight + row.end}").join(";"),
+        terms.priorities.map((name, priority) => "{name},{priority}").join(";"),
+        "--minimum {minimum} --turnaround {terms.turnaround}{option_for(scale)}",
+        outages.map(row => "{midnight + row.start},{midnight + row.end}").join(";"),
+      )
 
-    expect ran.exit_code == 0 and ran.stderr.is_empty()
-    expect ran.stdout.lines().map(line => line.words().list().join(" "))
-      == model.booked_tables(first, passes, outages, minimum, terms)
+      expect ran.exit_code == 0 and ran.stderr.is_empty()
+      expect ran.stdout.lines().map(line => line.words().list().join(" "))
+        == model.booked_tables(first, passes, outages, minimum, terms, scale)
+    }
   })
 }
 

@@ -78,15 +78,42 @@ fn names_in(passes: [Row]) -> List<Text> {
   Set.of(passes.map(pass => pass.satellite)).keys().sorted()
 }
 
+// What the amounts are shown in.
+pub table Scale | word: Str | seconds: Int {
+  second        | "second"  | 1
+  minute        | "minute"  | 60
+}
+
+fn Scale.nearest(self, seconds: Int) -> Int { (2 * seconds + @seconds) / (2 * @seconds) }
+
+// Starts from the nearest amounts. Until they add up to `total`, moves the one that's furthest off.
+fn Scale.parts(self, seconds: [Int], total: Int) -> List<Int> {
+  var amounts = seconds.map(part => @nearest(part))
+  while amounts.sum() != total {
+    owed = List.filled_by(seconds.size, at => (seconds[at] - amounts[at] * @seconds, -at)).sorted()
+    if amounts.sum() < total {
+      amounts[-owed[owed.size - 1].1] += 1
+    } else {
+      amounts[-owed[0].1] -= 1
+    }
+  }
+
+  amounts
+}
+
+fn cells(amounts: [Int]) -> Text { amounts.map(n => "{n}").join(" ") }
+
 // Returns the lines of the tables, with one space between cells. The rows' times are seconds from
 // the start of the week.
-pub fn tables(first: Day, passes: [Row], outages: [Row], minimum: Int) -> List<Text> {
+pub fn tables(first: Day, passes: [Row], outages: [Row], minimum: Int, scale: Scale) -> List<Text> {
   var totals = List<Text>(), listed = List<Text>()
   for name in names_in(passes) {
     (daily, merged) = view_of(name, passes, outages)
+    total = scale.nearest(daily.sum())
+    lengths = scale.parts(merged.map(((from, to)) => to - from), total)
     var short = 0
-    for (from, to) in merged {
-      var line = "{name} {timestamp(first, from)} {timestamp(first, to)} {to - from}"
+    for at, (from, to) in merged {
+      var line = "{name} {timestamp(first, from)} {timestamp(first, to)} {lengths[at]}"
       if to - from < minimum {
         line.add(" SHORT")
         short += 1
@@ -95,12 +122,12 @@ pub fn tables(first: Day, passes: [Row], outages: [Row], minimum: Int) -> List<T
       listed.push(line)
     }
 
-    totals.push("{name} {daily.map(n => "{n}").join(" ")} {daily.sum()} {merged.size} {short}")
+    totals.push("{name} {cells(scale.parts(daily, total))} {total} {merged.size} {short}")
   }
 
   headings = List.filled_by(7, days => first.plus(days).heading())
   var lines: List<Text> = [
-    "Visible seconds, {first.text()} to {first.plus(6).text()} (UTC)",
+    "Visible {scale.word}s, {first.text()} to {first.plus(6).text()} (UTC)",
     "satellite {headings.join(" ")} total passes short",
   ]
 
@@ -108,7 +135,7 @@ pub fn tables(first: Day, passes: [Row], outages: [Row], minimum: Int) -> List<T
   lines.append([
     "",
     "Merged passes (SHORT is under {minimum.with_commas()} second{if minimum == 1 { "" } else { "s" }})",
-    "satellite from to seconds",
+    "satellite from to {scale.word}s",
   ])
 
   lines.append(listed)
@@ -155,34 +182,42 @@ pub fn booked_tables(
   outages: [Row],
   minimum: Int,
   terms: Terms,
+  scale: Scale,
 ) -> List<Text> {
   booked = bookings_of(passes, outages, minimum, terms)
   headings = List.filled_by(7, days => first.plus(days).heading())
   var lines: List<Text> = [
-    "Booked seconds, {first.text()} to {first.plus(6).text()} (UTC)",
+    "Booked {scale.word}s, {first.text()} to {first.plus(6).text()} (UTC)",
     "satellite {headings.join(" ")} booked unusable displaced visible",
   ]
 
-  var total = 0
+  var length_by_start = Map<Int, Int>()
   for name in names_in(passes) {
     lengths = view_of(name, passes, outages).1.map(((from, to)) => to - from)
     daily = view_of(name, booked.map(((row, _)) => row), []).0
     unusable = lengths.filter(length => length < minimum).sum()
     displaced = lengths.filter(length => length >= minimum).sum() - daily.sum()
-    days = daily.map(n => "{n}").join(" ")
-    lines.push("{name} {days} {daily.sum()} {unusable} {displaced} {lengths.sum()}")
-    total += daily.sum()
+    (sold, visible) = (scale.nearest(daily.sum()), scale.nearest(lengths.sum()))
+    unsold = scale.parts([unusable, displaced], visible - sold)
+    lines.push("{name} {cells(scale.parts(daily, sold))} {sold} {cells(unsold)} {visible}")
+
+    own = booked.map(((row, _)) => row).filter(row => row.satellite == name)
+    for at, length in scale.parts(own.map(row => row.end - row.start), sold) {
+      length_by_start[own[at].start] = length
+    }
   }
 
+  total = scale.nearest(booked.sum(((row, _)) => row.end - row.start))
   lines.append([
     "",
-    "Bookings ({total} second{if total == 1 { "" } else { "s" }} in all)",
-    "satellite from to seconds",
+    "Bookings ({total} {scale.word}{if total == 1 { "" } else { "s" }} in all)",
+    "satellite from to {scale.word}s",
   ])
 
   for (Row { satellite, start, end }, is_cut) in booked {
     mark = if is_cut { " CUT" } else { "" }
-    lines.push("{satellite} {timestamp(first, start)} {timestamp(first, end)} {end - start}{mark}")
+    length = length_by_start[start]
+    lines.push("{satellite} {timestamp(first, start)} {timestamp(first, end)} {length}{mark}")
   }
 
   lines
