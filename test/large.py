@@ -9,6 +9,8 @@ import re
 import subprocess
 import tempfile
 
+import minutes
+
 DAY = 86_400
 WEEK = 7 * DAY
 START = 1_799_020_800  # 2027-01-04
@@ -81,6 +83,8 @@ for position, (name, *numbers) in enumerate(totals_table):
         seconds = model(name)
         assert daily == [seconds.count(1, day * DAY, (day + 1) * DAY) for day in range(7)], name
         assert merged[name] == [run.span() for run in re.finditer(b"\1+", seconds)], name
+
+minutes.check(command, output)
 
 with open("/dev/full", "w") as full:
     lost = subprocess.run(command, stdout=full, stderr=subprocess.PIPE, text=True, timeout=60)

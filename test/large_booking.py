@@ -8,6 +8,8 @@ import random
 import subprocess
 import tempfile
 
+import minutes
+
 DAY = 86_400
 WEEK = 7 * DAY
 START = 1_799_020_800  # 2027-01-04
@@ -57,6 +59,8 @@ def check(passes, priorities, minimum, turnaround, expected):
         booked = sum(daily[name])
         totals = [booked, unusable[name], usable[name] - booked, unusable[name] + usable[name]]
         assert line.split() == [name, *map(str, daily[name] + totals)], line
+
+    minutes.check(command, ran.stdout)
 
 
 def model(passes, priorities, minimum, turnaround):
