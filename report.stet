@@ -4,12 +4,14 @@
 
 pub module
 
+part proofs/report
+
 must only panic explicitly
 
 import time { Date, Timestamp }
 import unicode { Align }
 import ./antenna { Booking }
-import ./booking { Schedule, Share }
+import ./booking { Schedule, Share, spans_of }
 import ./tally { Coverage, is_short }
 import ./spans { Span, Timeline }
 import ./units { Unit }
@@ -137,19 +139,27 @@ fn days_row(name: Str, coverage: Coverage, unit: Unit) -> List<Text> {
   claim result.size == 9 and shows_days(result, coverage.week, name, coverage.passes, unit)
 
   total = unit.round(coverage.total)
-  daily = List.filled_by(7, day => Size(coverage.daily[coverage.week.first_day + day]))
+  daily = List.filled_by(7, day => coverage.daily[coverage.week.first_day + day])
+  proof days_add_up(coverage, daily)
+  amounts = unit.round_parts(daily, total)
   var row: List<Text> = [name]
-  for amount in unit.round_parts(daily, total) { row.push("{amount}") }
+  for day, amount in amounts {
+    invariant row.size == 1 + day and row[0] == name
+    invariant every done in 0..day { shows(row[1 + done], amounts[done]) }
+
+    row.push("{amount}")
+  }
+
   row.push("{total}")
+  prove row[1..8].map(cell => number_in(cell)) == amounts
   row
 }
 
 // Returns the length of each of the coverage's passes. They add up to the total in its row.
-fn lengths_of(coverage: Coverage, unit: Unit) -> List<Size> {
-  claim result.size == coverage.passes.spans.size
-  claim every at, pass in coverage.passes.spans { unit.is_near(result[at], pass.end - pass.start) }
+fn lengths_of(coverage: Coverage, unit: Unit) -> List<Int> {
+  claim are_lengths(result, coverage, unit)
 
-  seconds = coverage.passes.spans.map(pass => Size(pass.seconds()))
+  seconds = coverage.passes.spans.map(pass => Int(pass.seconds()))
   unit.round_parts(seconds, unit.round(coverage.total))
 }
 
@@ -200,12 +210,20 @@ fn share_row(name: Str, share: Share, unit: Unit) -> List<Text> {
   claim result.size == 12 and shows_days(result, share.booked.week, name, share.booked.passes, unit)
   claim shows_amount(result[9], share.unusable, unit)
     and shows_amount(result[10], share.displaced, unit)
-  claim shows_amount(result[11], share.visible, unit)
+  claim shows(result[11], unit.nearest(share.visible))
+  claim unit.are_parts(
+    [number_in(result[9]), number_in(result[10])],
+    [share.unusable, share.displaced],
+    unit.nearest(share.visible) - unit.nearest(share.booked.total),
+  )
+
+  // **The row adds up as it's printed.**
+  claim number_in(result[8]) + number_in(result[9]) + number_in(result[10]) == number_in(result[11])
 
   // `booked` is what's sold, so it keeps its nearest amount and the other two parts give way.
   visible = unit.round(share.visible)
   unsold = visible - unit.round(share.booked.total)
-  amounts = unit.round_parts([Size(share.unusable), Size(share.displaced)], unsold)
+  amounts = unit.round_parts([share.unusable, share.displaced], unsold)
   var row = days_row(name, share.booked, unit)
   row.append(["{amounts[0]}", "{amounts[1]}", "{visible}"])
   row
@@ -225,24 +243,61 @@ fn bookings_table(schedule: Schedule, unit: Unit) -> List<List<Text>> {
 }
 
 // Returns the length of each booking. A satellite's are rounded together, to add up to `booked`.
-fn booking_lengths(schedule: Schedule, unit: Unit) -> List<Size> {
+fn booking_lengths(schedule: Schedule, unit: Unit) -> List<Int> {
   claim result.size == schedule.bookings.size
   claim every at, booking in schedule.bookings {
     unit.is_near(result[at], booking.span.end - booking.span.start)
   }
 
-  // Seconds need no rounding, so they're spared the lookups by name.
-  if unit is :seconds {
-    return schedule.bookings.map(booking => Size(booking.span.seconds()))
+  claim every name, share in schedule.shares {
+    are_lengths(lengths_for(name, schedule.bookings, result), share.booked, unit)
   }
 
-  own_lengths =
-    Map.of(schedule.shares.keys(), name => (name, lengths_of(schedule.shares[name].booked, unit)))
-  var lengths = List<Size>(), listed = Map<Str, Int>()
-  for booking in schedule.bookings {
+  bookings = schedule.bookings
+
+  // Seconds need no rounding, so they're spared the lookups by name.
+  if unit is :seconds {
+    seconds = bookings.map(booking => Int(booking.span.seconds()))
+    proof seconds_are_lengths(schedule, seconds)
+    return seconds
+  }
+
+  by_satellite = lengths_by_satellite(schedule.shares, unit)
+  var lengths = List<Int>(), listed = Map<Str, Int>()
+  for at, booking in bookings {
+    invariant every name: Text {
+      (listed.get(name) else 0) == spans_of(bookings[..at], name).size
+    }
+
+    invariant lengths.size == at
+    invariant every done in 0..at {
+      by_satellite[bookings[done].satellite].get(place_of(bookings, done)) == lengths[done]
+    }
+
+    proof is_in_its_place(bookings, at)
     edit count = listed.get_or_insert(booking.satellite, 0)
-    lengths.push(own_lengths[booking.satellite][count])
+    prove count == place_of(bookings, at)
+    prove by_satellite[booking.satellite].size == spans_of(bookings, booking.satellite).size
+    lengths.push(by_satellite[booking.satellite][count])
     count += 1
+  }
+
+  proof dealt_lengths_are_right(schedule, by_satellite, lengths, unit)
+  lengths
+}
+
+fn lengths_by_satellite(shares: Map<Text, Share>, unit: Unit) -> Map<Text, List<Int>> {
+  claim every name, share in shares {
+    result.has(name) and are_lengths(result[name], share.booked, unit)
+  }
+
+  var lengths = Map<Text, List<Int>>()
+  for name, share in shares {
+    invariant every done, own in shares {
+      _rest.has(done) or (lengths.has(done) and are_lengths(lengths[done], own.booked, unit))
+    }
+
+    lengths[name] = lengths_of(share.booked, unit)
   }
 
   lengths
@@ -286,6 +341,9 @@ fn timestamp(second: Int) -> Text {
 // Whether the cell reads as this number.
 spec fn shows(cell: Str, number: Int) -> Bool { parsed_int(cell) == number }
 
+// The number that the cell reads as. Only use it beside a claim that the cell is one.
+spec fn number_in(cell: Str) -> Int { parsed_int(cell) else 0 }
+
 // Whether the cell reads as an amount that's less than one unit from these seconds.
 spec fn shows_amount(cell: Str, seconds: Int, unit: Unit) -> Bool {
   parsed_int(cell) is some(amount) and unit.is_near(amount, seconds)
@@ -297,14 +355,32 @@ spec fn shows_time(cell: Str, second: Int) -> Bool {
 }
 
 // Whether the row begins with the name, and the timeline's seconds on each of the week's days and
-// in all of it.
+// in all of it. The days add up to the week.
 spec fn shows_days(row: [Text], week: Week, name: Str, seconds: Timeline, unit: Unit) -> Bool {
   row.size >= 9
     and row[0] == name
     and (every day in 0..7 {
       shows_amount(row[1 + day], seconds.count_in(day_span(week.first_day + day)), unit)
     })
-    and shows_amount(row[8], seconds.count_in(week.span()), unit)
+    and shows(row[8], unit.nearest(seconds.count_in(week.span())))
+    and unit.are_parts(
+      row[1..8].map(cell => number_in(cell)),
+      range_list(0, 7).map(day => seconds.count_in(day_span(week.first_day + day))),
+      number_in(row[8]),
+    )
+}
+
+// Whether the amounts stand for the coverage's passes, and add up to the total in its row.
+spec fn are_lengths(amounts: [Int], coverage: Coverage, unit: Unit) -> Bool {
+  seconds = coverage.passes.spans.map(pass => pass.end - pass.start)
+  unit.are_parts(amounts, seconds, unit.nearest(coverage.total))
+}
+
+// Those of the lengths that are at the positions of the satellite's bookings.
+spec fn lengths_for(satellite: Str, bookings: [Booking], lengths: [Int]) -> [Int] {
+  range_list(0, min(bookings.size, lengths.size))
+    .filter(at => bookings[at].satellite == satellite)
+    .map(at => lengths[at])
 }
 
 // Whether the row has the satellite's name, the seconds that count on each of the week's days and

@@ -1,5 +1,5 @@
 // Rounds the parts to the nearest minute of their sum.
-fn minutes_of(parts: List<Size>) -> List<Size> {
+fn minutes_of(parts: List<Int>) -> List<Int> {
   Unit.minutes.round_parts(parts, Unit.minutes.round(parts.sum()))
 }
 
@@ -27,11 +27,11 @@ test "otherwise the most seconds left over go up, and among equals the earlier" 
 }
 
 test "a whole number of minutes never goes up, though a single second may" {
-  expect minutes_of([0, 60] + List.filled(30, Size(1))) == [0, 1, 1] + List.filled(29, Size(0))
+  expect minutes_of([0, 60] + List.filled(30, 1)) == [0, 1, 1] + List.filled(29, 0)
 }
 
 test "any parts add up, with as few as possible off their nearest minute" (lengths: List<u16>) {
-  parts = lengths.map(length => Size(length))
+  parts = lengths.map(length => Int(length))
   minutes = minutes_of(parts)
   nearest = parts.map(part => (part + 30) / 60)
   expect minutes.size == parts.size and minutes.sum() == (parts.sum() + 30) / 60

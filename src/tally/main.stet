@@ -39,6 +39,8 @@ Options is cli.Cli {
 }
 
 fn Options.unit(self) -> Unit {
+  claim (result is :minutes) == @minutes
+
   if @minutes { :minutes } else { :seconds }
 }
 
