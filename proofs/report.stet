@@ -30,8 +30,6 @@ spec fn place_of(bookings: [Booking], at: Int) -> Int {
 proof fn is_in_its_place(bookings: [Booking], at: Int) {
   require 0 <= at < bookings.size
   claim spans_of(bookings, bookings[at].satellite).get(place_of(bookings, at)) == bookings[at].span
-
-  prove bookings == bookings[..at] + [bookings[at]] + bookings[at + 1..]
 }
 
 // Dealing out a satellite's lengths among the first `count` bookings skips none and repeats none.
@@ -55,7 +53,6 @@ proof fn are_dealt_in_order(
   if count > 0 {
     are_dealt_in_order(name, bookings, lengths, own, count - 1)
     prove bookings[..count] == bookings[..count - 1] + [bookings[count - 1]]
-    prove range_list(0, count) == range_list(0, count - 1) + [count - 1]
   }
 }
 
@@ -84,7 +81,6 @@ proof fn dealt_lengths_are_right(
     are_lengths(lengths_for(name, schedule.bookings, lengths), share.booked, unit)
   } by {
     are_dealt_in_order(name, schedule.bookings, lengths, by_satellite[name], lengths.size)
-    prove lengths_for(name, schedule.bookings, lengths) == by_satellite[name]
   }
 }
 
@@ -101,6 +97,5 @@ proof fn seconds_are_lengths(schedule: Schedule, seconds: [Int]) {
     }
 
     are_dealt_in_order(name, schedule.bookings, seconds, own, seconds.size)
-    prove lengths_for(name, schedule.bookings, seconds) == own
   }
 }
