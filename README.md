@@ -73,6 +73,36 @@ satellite's SHORT passes, and `displaced` is the rest of its seconds that aren't
   against the next week's first.
 - **This order needn't sell the most seconds.** A short pass that goes first can displace a long one.
 
+## Showing minutes
+With `--minutes`, with or without `--book`, both tables give each amount of time in whole minutes:
+
+    $ out/tally example/passes.csv --outages example/outages.csv --week 2027-01-04 --minimum 120 --minutes
+    Visible minutes, 2027-01-04 to 2027-01-10 (UTC)
+    satellite  Mon 04  Tue 05  Wed 06  Thu 07  Fri 08  Sat 09  Sun 10  total  passes  short
+    ISS             6       4       5       0       0      10       0     25       3      0
+    NOAA 19        15       0       0       4       0       0       0     19       3      1
+
+    Merged passes (SHORT is under 120 seconds)
+    satellite  from                  to                    minutes
+    ISS        2027-01-04T00:00:00Z  2027-01-04T00:05:40Z        6
+    ISS        2027-01-05T23:56:00Z  2027-01-06T00:05:30Z        9
+    ISS        2027-01-09T14:00:00Z  2027-01-09T14:10:00Z       10
+    NOAA 19    2027-01-04T10:00:00Z  2027-01-04T10:15:00Z       15
+    NOAA 19    2027-01-07T08:59:15Z  2027-01-07T09:00:00Z        1  SHORT
+    NOAA 19    2027-01-07T09:10:00Z  2027-01-07T09:13:20Z        3
+
+Nothing else changes. The files, `--minimum` and `--turnaround` stay in seconds, SHORT and CUT are
+still judged by seconds, and a pass or a booking that comes to 0 minutes is still listed.
+
+Amounts are rounded to the nearest minute, and half a minute up. But **a satellite's amounts always
+add up**, so where the nearest minutes wouldn't, as few parts as possible are rounded the other way.
+Above, ISS has 25 minutes in all, so its 5½ minutes on Wednesday show as 5, and its pass of 9½ as 9.
+`total`, `booked` and `visible` are always the nearest minute, and no amount is a whole minute off.
+
+**The title of the bookings may differ from the sum of the rows below it.** It's the nearest minute to
+all the booked seconds, while each satellite's rows add up to its own `booked`. Two satellites with 90
+seconds each show 2 and 2, under "3 minutes in all".
+
 ## The library
 Add it to your project with `stet add DIR station/tally`, where DIR is this folder, and start from
 `tally` in tally.stet. This program prints `[100, 150, 0, 0, 0, 0, 0] 250 1`:
@@ -99,10 +129,13 @@ To book what `tally` returned, import station/tally/booking and call
 `booking.book(coverages, priorities, minimum, turnaround)`. Its schedule has the `bookings` in order
 of time, and each satellite's totals in `shares`. It fails if a satellite has no priority.
 
+For the tables, import station/tally/report and call `report.render(week, coverages, minimum)` or
+`report.render_schedule(week, schedule)`. Add `:minutes` as a last argument to have them in minutes.
+
 spans.stet has the arithmetic on seconds, weeks.stet the calendar, and antenna.stet the search for
-free time. input.stet reads the CSV, and report.stet lays out the tables. The command is in
-src/tally/. The readers in input.stet refuse the same files as the command, apart from one that
-leaves a satellite out, but `tally` itself takes any times.
+free time. input.stet reads the CSV, report.stet lays out the tables, and units.stet rounds their
+amounts. The command is in src/tally/. The readers in input.stet refuse the same files as the
+command, apart from one that leaves a satellite out, but `tally` itself takes any times.
 
 ## What's proved
 For any passes and outages, in any order, the library's answer keeps these rules:
@@ -139,10 +172,15 @@ Around those answers:
   exactly if it's under the minimum. With `--book`, each satellite has one row with its own days and
   totals, and each booking has one with its satellite, its times and its length, and with CUT exactly
   if it's less than its merged pass.
+- **The cells in minutes.** The rows, counts, times and marks are the same, and no amount in a cell is
+  a whole minute or more from its seconds. `total`, `booked` and `visible` are the nearest minute. A
+  satellite's days add up to its `total` or `booked`, and so do its passes or bookings. `booked`,
+  `unusable` and `displaced` add up to `visible`. Each of those parts is its nearest minute too, apart
+  from as few as its sum needs.
 - **The command.** It tallies the week and the files that its options name, so a file of outages that
   can't be read is never taken for none. With `--book`, it books that tally by the file, the minimum
-  and the turnaround that were given. Once it has accepted its options, it exits with 0 only if it
-  has printed the whole report.
+  and the turnaround that were given. It asks for the tables in minutes exactly if `--minutes` was
+  given. Once it has accepted its options, it exits with 0 only if it has printed the whole report.
 
 No sum in this project's code can overflow, and no index can be out of range.
 
@@ -158,14 +196,17 @@ a time is written. They can't know that a file is complete, or that its times ar
 - Which names look the same: those that differ only by invisible characters, by spaces or by how an
   accent is encoded. This is checked as a file is read, so `tally` itself takes any two names as two.
 - Reading the options from the command line, and exiting with 2 for a wrong one.
-- The step from the cells to the printed text, in `render`: handing each table the satellites and the
-  minimum, the headings and their dates, the order of the satellites, and the columns. The command's
-  output is compared with a model that has its own calendar, on generated weeks, and with the end of
-  a month, a leap day or a new year on each day of the week. The same step in
-  `render_schedule`, with the sum in its title, is compared with the model on generated passes.
+- The step from the cells to the printed text, in `render`: handing each table the satellites, the
+  minimum and the unit, the headings and their dates, the order of the satellites, and the columns.
+  The command's output is compared with a model that has its own calendar, on generated weeks, and
+  with the end of a month, a leap day or a new year on each day of the week. The same step in
+  `render_schedule`, with the sum in its title, is compared with the model on generated passes. Both
+  are compared in seconds and in minutes.
+- Which parts are rounded the other way, where the nearest minutes wouldn't add up.
 - A large week. test/large.py runs the built command on 710,000 passes, checks that all of its printed
   numbers add up, and compares 100 satellites with a model that marks each second of the week.
 - How fast booking is. test/large_booking.py books two weeks of a million passes each, and checks every
   row. In one, 880,000 long passes wait behind 120,000 bookings.
+- Those three large weeks in minutes, where test/minutes.py compares each row with the one in seconds.
 - The examples on this page, which test/readme.py runs as they're written, the library's in a
   project of its own.

@@ -33,6 +33,7 @@ fn main() {
   clash = tally(week, input.read_passes(clash_file), [])
   schedule = booking.book(clash, input.read_priorities(priorities_file), 120, 60)
   Console.print(report.render_schedule(week, schedule))
+  Console.print(report.render(week, coverages, 120, :minutes))
 }
 """
 
@@ -48,7 +49,7 @@ def expect_output(command, folder, expected):
 
 
 runs = re.findall(r"\n    \$ out/tally ([^\n]*)\n(.*?\n)\n(?! )", readme, re.DOTALL)
-assert len(runs) == 2
+assert len(runs) == 3
 for arguments, tables in runs:
     command = [os.environ["PROGRAM"], *shlex.split(arguments)]
     expect_output(command, project, textwrap.dedent(tables))
