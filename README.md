@@ -94,10 +94,13 @@ With `--minutes`, with or without `--book`, both tables give each amount of time
 Nothing else changes. The files, `--minimum` and `--turnaround` stay in seconds, SHORT and CUT are
 still judged by seconds, and a pass or a booking that comes to 0 minutes is still listed.
 
-Amounts are rounded to the nearest minute, and half a minute up. But **a satellite's amounts always
-add up**, so where the nearest minutes wouldn't, as few parts as possible are rounded the other way.
+Amounts are rounded to the nearest minute, and half a minute up. But **a satellite's amounts always add
+up to its totals**. Where the nearest minutes wouldn't, as few as possible are rounded the other way.
 Above, ISS has 25 minutes in all, so its 5½ minutes on Wednesday show as 5, and its pass of 9½ as 9.
 `total`, `booked` and `visible` are always the nearest minute, and no amount is a whole minute off.
+
+**A day may differ from the sum of that day's passes or bookings,** since the days are rounded apart
+from them. A day can show 3 while its only pass shows 2.
 
 **The title of the bookings may differ from the sum of the rows below it.** It's the nearest minute to
 all the booked seconds, while each satellite's rows add up to its own `booked`. Two satellites with 90
@@ -131,6 +134,8 @@ of time, and each satellite's totals in `shares`. It fails if a satellite has no
 
 For the tables, import station/tally/report and call `report.render(week, coverages, minimum)` or
 `report.render_schedule(week, schedule)`. Add `:minutes` as a last argument to have them in minutes.
+Give them the week that you tallied, or the numbers come out under the wrong dates. `stet prove`
+checks that, but nothing does while your program runs.
 
 spans.stet has the arithmetic on seconds, weeks.stet the calendar, and antenna.stet the search for
 free time. input.stet reads the CSV, report.stet lays out the tables, and units.stet rounds their
@@ -138,6 +143,9 @@ amounts. The command is in src/tally/. The readers in input.stet refuse the same
 command, apart from one that leaves a satellite out, but `tally` itself takes any times.
 
 ## What's proved
+The proofs go by a satellite's exact name. `ISS` and `iss` are two satellites, as are `NOAA 19` and
+`NOAA19`, or names that differ by a look-alike letter. A second that both have counts for each.
+
 For any passes and outages, in any order, the library's answer keeps these rules:
 - A second counts for a satellite if, and only if, it's in one of that satellite's passes, in the
   week, and in no outage. Every satellite that has a pass is in the answer.
@@ -148,12 +156,12 @@ For any passes and outages, in any order, the library's answer keeps these rules
 - The short passes are exactly the merged ones that are under the minimum.
 
 For any priorities, minimum and turnaround, the library books that answer if, and only if, every
-satellite has a priority. Then:
+satellite has a priority. Then, within that week:
 - The antenna never serves two satellites at once, and has its whole turnaround between two different
   ones. The bookings are in order of time.
 - Each booking is part of one of its satellite's merged passes, and isn't empty or under the minimum.
-- Any part of a merged pass that's long enough is booked for it, unless it's within the turnaround of
-  a booking for another satellite's pass that goes first. So no further booking would fit.
+- A pass only gives way to one that goes first. Any long enough part of it is booked, unless it would
+  clash with such a pass's booking or the turnaround around it. So no further booking would fit.
 - A satellite's bookings never depend on the passes of one with a larger priority number.
 - A satellite's bookings add up to `booked`, and so do its days. `unusable` is the seconds of its short
   passes, and `visible` its weekly total. `displaced` is the rest, and is never negative.
@@ -161,22 +169,26 @@ satellite has a priority. Then:
 Around those answers:
 - **The week.** It begins at its date's midnight UTC, lasts seven days, and ends at the second that
   the next week begins. Only a date after 9999-12-24 has no week.
-- **The files.** If a file is accepted, each row below its header becomes exactly one pass, outage or
-  priority, with the numbers and the name that are in that row's columns, and no second column has the
-  heading of one of those. No cell holds a line break, so no row hides another line. No time is after
-  the year 9999, and no satellite has two priorities. No two of its names look the same, though what
-  counts as looking the same is only tested.
-- **The tables' cells.** The totals have one row for each satellite, whose numbers are the seconds
-  that count on each day and in the week, and its counts of passes and short passes. The other table
-  has one row for each merged pass, with its satellite, its times and its length, and with SHORT
-  exactly if it's under the minimum. With `--book`, each satellite has one row with its own days and
-  totals, and each booking has one with its satellite, its times and its length, and with CUT exactly
-  if it's less than its merged pass.
-- **The cells in minutes.** The rows, counts, times and marks are the same, and no amount in a cell is
-  a whole minute or more from its seconds. `total`, `booked` and `visible` are the nearest minute. A
-  satellite's days add up to its `total` or `booked`, and so do its passes or bookings. `booked`,
-  `unusable` and `displaced` add up to `visible`. Each of those parts is its nearest minute too, apart
-  from as few as its sum needs.
+- **The files.** If a file is accepted:
+  - Each row below its header becomes exactly one pass, outage or priority, with that row's name and
+    numbers. No column that's read shares its heading with another.
+  - No cell holds a line break, so no row hides another line.
+  - No time is after the year 9999, and no satellite has two priorities.
+  - No two different names in it look the same. What counts as looking the same is only tested.
+- **The tables' cells.** Printing them, with the titles and the headings, is only tested. That includes
+  the number in the title of the bookings.
+  - Each satellite has one row, with its seconds on each day and in the week, and its counts of passes
+    and short passes. With `--book`, the row has its booked days and its four totals.
+  - Each merged pass has one row, with its satellite, its times and its length. It's marked SHORT
+    exactly if it's under the minimum.
+  - With `--book`, each booking has such a row instead. It's marked CUT exactly if it's less than its
+    merged pass.
+- **The cells in minutes.** The rows, counts, times and marks are the same as in seconds.
+  - No amount in a cell is a whole minute or more from its seconds.
+  - A satellite's days add up to its `total` or `booked`, and so do its passes or bookings. `booked`,
+    `unusable` and `displaced` add up to `visible`.
+  - `total`, `booked` and `visible` are the nearest minute. So are the other amounts, apart from as few
+    as those sums need.
 - **The command.** It tallies the week and the files that its options name, so a file of outages that
   can't be read is never taken for none. With `--book`, it books that tally by the file, the minimum
   and the turnaround that were given. It asks for the tables in minutes exactly if `--minutes` was
@@ -193,8 +205,9 @@ a time is written. They can't know that a file is complete, or that its times ar
   quoting and line endings, and with any other columns.
 - That the rows which the proofs speak of are the file's lines, less the empty ones. Files of good,
   empty and stray-quoted lines are compared with reading each line alone.
-- Which names look the same: those that differ only by invisible characters, by spaces or by how an
-  accent is encoded. This is checked as a file is read, so `tally` itself takes any two names as two.
+- Which names look the same: those that differ only by invisible characters, by the kind or number of
+  spaces between words, or by how an accent is encoded. A tab in place of a space isn't caught. Names
+  are checked as a file is read, so `tally` itself takes any two names as two.
 - Reading the options from the command line, and exiting with 2 for a wrong one.
 - The step from the cells to the printed text, in `render`: handing each table the satellites, the
   minimum and the unit, the headings and their dates, the order of the satellites, and the columns.
