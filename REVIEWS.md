@@ -54,3 +54,43 @@ Two more are for those who call the library:
 - **One kind of old caller no longer compiles,** though the ticket asks that all work unchanged. It has
   `f = report.render` and then `f(week, coverages, 60)`, or the same with `render_schedule`. It ran
   before `--minutes`, though it didn't pass `stet prove` then. Direct calls print what they did.
+
+## 2027-01-07, a second review, at dd430e4
+No new bug. The code is as it was for the review above, and runs are written in the same way.
+
+### What was tried
+- 60,000 randomly damaged pass, outage and priority files, against a reader written for this review.
+  Each was read alike, or refused with the right file and line.
+- Every Unicode character at a name's start, middle and end, alone, in place of a space, and decomposed.
+  Bug 1 above is still there, and U+000B, U+000C, U+0085, U+2028 and U+2029 get through as the tab does.
+- Options in other orders and spellings, odd file names, the year 0, three pipes at once, a slow pipe,
+  and an output that reaches its size limit.
+- A pass file that was replaced or rewritten during 300 runs. Each printed the old answer or the new
+  one, or refused the file.
+- Twenty-one large inputs of other shapes, such as a file of 4.4 GB, two million columns, a name with
+  600,000 accents, and bookings in awkward orders. The slowest took 4 seconds.
+- `stet release` in a fresh clone. A caller with `must be proved`, before and after `--minutes` was
+  added. A caller with no passes, the extreme minimums, and two weeks in one booking.
+
+### For the owner to decide
+These are new. Each was seen, with exit 0, and README.md or NOTES.md allows it, but it could hurt.
+1. **An outage that's added to a bare header can vanish.** Take a file that's just `start,end,note`,
+   with no line break, and run `echo 1799056900,1799057200,repair >> FILE`. That makes one header of
+   five columns and no outages, so `A,1799056800,1799057400` gets 600 seconds and not 300.
+2. **One wrong digit in a time can count days.** `A,1799056800,17990574000`, with a 0 too many, gets
+   568,800 seconds and not 600. That's the total for which the owner had milliseconds refused. With a
+   rise that lost a digit, or is 0 for "unknown", it gets 36,600. No pass is flagged for being long.
+3. **In minutes, a day can have more booked than visible, and a CUT booking can outlast its pass.** Take
+   `A,1799056800,1799056960`, `A,1799143200,1799143245`, `A,1799229600,1799229645` and
+   `B,1799057015,1799057615`. A's Monday and its first pass show 2. With `--turnaround 60` and the
+   priorities `A,2` and `B,1`, that pass loses 5 seconds, and both show 3. This is a worse case of 3 above.
+4. **In minutes, a finished day can change as the week goes on.** `A,1799056800,1799056950` shows 3 for
+   Monday and for the pass. Log Tuesday's `A,1799143200,1799143360`, and both become 2. That matters if
+   customers see the tables before the week ends.
+5. **A pass that's commented out still counts.** `#A,1799056800,1799057400` gives 600 seconds to a
+   satellite called `#A`. Its row does show.
+6. **A repeated heading can hide behind a character that doesn't show.** Under `start,end,end` with a
+   no-break space or U+200B after it, `1799056900,1799057000,1799057200` is read by its first `end`, so
+   the pass of 1 gets 500 seconds. With a plain space there, the file is refused.
+7. **A few characters of no width don't count as invisible,** such as U+FFF9 to U+FFFB. `A` with and
+   without U+FFF9 after it gets the same seconds twice, and U+FFF9 alone is a name. This adds to 7 above.
