@@ -705,3 +705,46 @@ test "a file called --minutes isn't a second use of the option" with scenarios {
       == "ISS 10 0 0 0 0 0 0 10 1 0"
   })
 }
+
+// Returns the first satellite's row of totals, and then the length of each pass or booking.
+fn amounts_in(ran: CommandResult) -> (Text, List<Text>) {
+  rows = rows_of(ran)
+  (rows[0], rows.filter(row => row.contains("Z ")).filter_map(row => row.split(' ').get(3)))
+}
+
+test "in minutes, a day agrees with its own passes or bookings" with scenarios {
+  passes = "A,1799056800,1799056960;A,1799143200,1799143365;A,1799150000,1799150165"
+  with_tool(() => {
+    expect amounts_in(run_tally(passes)) == ("A 3 5 0 0 0 0 0 8 3 0", ["3", "3", "2"])
+
+    booked = run_booking(passes, "A,1", "{usual_limits} --minutes")
+    expect amounts_in(booked) == ("A 3 5 0 0 0 0 0 8 0 0 8", ["3", "3", "2"])
+    expect booked.stdout.contains("\nBookings (8 minutes in all)\n")
+  })
+}
+
+test "in minutes, days that a pass joins are rounded as one group" with scenarios {
+  passes = "A,1799107170,1799107230;A,1799316000,1799316089;A,1799488800,1799488889"
+  with_tool(() => {
+    expect amounts_in(run_tally(passes)) == ("A 1 0 0 2 0 1 0 4 3 3", ["1", "2", "1"])
+  })
+}
+
+test "in minutes, a pass or a booking that ends at midnight joins no days" with scenarios {
+  later = "A,1799143200,1799143340;A,1799316000,1799316145"
+  with_tool(() => {
+    expect amounts_in(run_tally("A,1799107060,1799107200;{later}"))
+      == ("A 2 2 0 3 0 0 0 7 3 0", ["2", "2", "3"])
+
+    passes = "A,1799107060,1799107500;{later};B,1799107260,1799107860"
+    expect rows_of(run_booking(passes, "A,2;B,1", "{usual_limits} --minutes")) == [
+      "A 2 2 0 3 0 0 0 7 0 5 12",
+      "B 0 10 0 0 0 0 0 10 0 0 10",
+      "Bookings (17 minutes in all)",
+      "A 2027-01-04T23:57:40Z 2027-01-05T00:00:00Z 2 CUT",
+      "B 2027-01-05T00:01:00Z 2027-01-05T00:11:00Z 10",
+      "A 2027-01-05T10:00:00Z 2027-01-05T10:02:20Z 2",
+      "A 2027-01-07T10:00:00Z 2027-01-07T10:02:25Z 3",
+    ]
+  })
+}
