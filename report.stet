@@ -54,6 +54,26 @@ pub fn render_schedule(week: Week, schedule: Schedule, unit: Unit = :seconds) ->
     """
 }
 
+// **No day can be disputed by adding up its passes,** as the two tables print them.
+pub proof fn days_agree_with_passes(name: Str, coverage: Coverage, minimum: Int, unit: Unit) {
+  spec satellite = Satellite { name, coverage }
+  claim agree(
+    days_in(totals_row(satellite, minimum, unit)),
+    pass_rows(satellite, minimum, unit).map(row => number_in(row[3])),
+    coverage,
+  )
+}
+
+// **Nor by adding up its bookings.**
+pub proof fn days_agree_with_bookings(schedule: Schedule, name: Text, unit: Unit) {
+  require schedule.shares.has(name)
+  claim agree(
+    days_in(share_row(name, schedule.shares[name], unit)),
+    lengths_for(name, schedule.bookings, booking_lengths(schedule, unit)),
+    schedule.shares[name].booked,
+  )
+}
+
 fn dates_of(week: Week) -> Text {
   "{Date.from_day_number(week.first_day)} to {Date.from_day_number(week.last_day())}"
 }
@@ -344,6 +364,11 @@ spec fn shows(cell: Str, number: Int) -> Bool { parsed_int(cell) == number }
 // The number that the cell reads as. Only use it beside a claim that the cell is one.
 spec fn number_in(cell: Str) -> Int { parsed_int(cell) else 0 }
 
+// The numbers in the cells of a row's days.
+spec fn days_in(row: [Text]) -> [Int] {
+  if row.size < 8 { [] } else { row[1..8].map(cell => number_in(cell)) }
+}
+
 // Whether the cell reads as an amount that's less than one unit from these seconds.
 spec fn shows_amount(cell: Str, seconds: Int, unit: Unit) -> Bool {
   parsed_int(cell) is some(amount) and unit.is_near(amount, seconds)
@@ -397,4 +422,15 @@ spec fn is_totals_row(
     and shows_days(row, week, satellite.name, passes, unit)
     and shows(row[9], passes.spans.size)
     and shows(row[10], passes.spans.count(pass => pass.end - pass.start < minimum))
+}
+
+// Whether the days and the passes come to the same amount up to each midnight that no pass crosses.
+// So the days between two such midnights add up to their own passes.
+spec fn agree(days: [Int], lengths: [Int], coverage: Coverage) -> Bool {
+  passes = coverage.passes.spans
+  days.size == 7 and lengths.size == passes.size and every day in 0..=7 {
+    midnight = (coverage.week.first_day + day) * 86_400
+    (any pass in passes { pass.start < midnight < pass.end })
+      or days[..day].sum() == lengths[..passes.count(pass => pass.start < midnight)].sum()
+  }
 }

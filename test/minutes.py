@@ -1,6 +1,9 @@
 # For the large scripts: compares the tables in minutes with the same tables in seconds.
 import collections
+import datetime
 import subprocess
+
+Span = collections.namedtuple("Span", "start end seconds minutes")
 
 
 def nearest(seconds):
@@ -17,6 +20,22 @@ def check_parts(seconds, minutes, total):
     assert sum(map(abs, moves)) == abs(sum(moves)), (seconds, minutes)
 
 
+def check_groups(seconds, minutes, spans, midnights):
+    """The groups of days are parts of the total. A group's days and its spans are parts of it."""
+    if not spans:
+        assert not any(seconds[:8] + minutes[:8]), (seconds, minutes)
+        return
+
+    cuts = [day for day in range(8) if not any(s.start < midnights[day] < s.end for s in spans)]
+    groups = list(zip(cuts, cuts[1:]))
+    amounts = [sum(minutes[a:b]) for a, b in groups]
+    check_parts([sum(seconds[a:b]) for a, b in groups], amounts, minutes[7])
+    for (a, b), amount in zip(groups, amounts):
+        own = [s for s in spans if midnights[a] <= s.start < midnights[b]]
+        check_parts(seconds[a:b], minutes[a:b], amount)
+        check_parts([s.seconds for s in own], [s.minutes for s in own], amount)
+
+
 def check(command, in_seconds):
     """Runs the command again with --minutes. `in_seconds` is what it printed without."""
     ran = subprocess.run(
@@ -26,11 +45,12 @@ def check(command, in_seconds):
     new_totals, new_spans = (table.splitlines() for table in ran.stdout.split("\n\n"))
     assert (len(totals), len(spans)) == (len(new_totals), len(new_spans))
 
-    lengths = collections.defaultdict(lambda: ([], []))
+    first = datetime.date.fromisoformat(command[command.index("--week") + 1])
+    midnights = [f"{first + datetime.timedelta(days)}T00:00:00Z" for days in range(8)]
+    by_satellite = collections.defaultdict(list)
     for line, new_line in zip(spans[2:], new_spans[2:]):
         row, new_row = line.split(), new_line.split()
-        lengths[row[0]][0].append(int(row.pop(3)))
-        lengths[row[0]][1].append(int(new_row.pop(3)))
+        by_satellite[row[0]].append(Span(*row[1:3], int(row.pop(3)), int(new_row.pop(3))))
         assert row == new_row, new_line
 
     is_booked = "--book" in command
@@ -43,8 +63,7 @@ def check(command, in_seconds):
         (name, *cells), (new_name, *new_cells) = line.split(), new_line.split()
         seconds, minutes = list(map(int, cells)), list(map(int, new_cells))
         assert (new_name, minutes[7]) == (name, nearest(seconds[7])), new_line
-        check_parts(seconds[:7], minutes[:7], minutes[7])
-        check_parts(*lengths.get(name, ([], [])), minutes[7])
+        check_groups(seconds, minutes, by_satellite.get(name), midnights)
         if is_booked:
             assert minutes[10] == nearest(seconds[10]), new_line
             check_parts(seconds[7:10], minutes[7:10], minutes[10])

@@ -529,36 +529,42 @@ test "a wrong option for booking is refused" with scenarios {
 
 type Rank = Int where 1 <= it <= 3
 
+fn terms_of(ranks: [Rank; 3], turnaround: Int) -> model.Terms {
+  model.Terms {
+    priorities: Map.of(Satellite.all, satellite => (satellite.name, ranks[Int(satellite)])),
+    turnaround,
+  }
+}
+
+const monday = Day { year: 2027, month: 1, day: 4 }
+
+// As `expect_model_tables`, but with --book, and for the week that starts on `monday`.
+fn expect_model_bookings(passes: [Row], outages: [Row], minimum: Int, terms: model.Terms) {
+  midnight = monday.midnight()
+  for scale in Scale.all {
+    ran = run_booking(
+      passes.map(row => "{row.satellite},{midnight + row.start},{midnight + row.end}").join(";"),
+      terms.priorities.map((name, priority) => "{name},{priority}").join(";"),
+      "--minimum {minimum} --turnaround {terms.turnaround}{option_for(scale)}",
+      outages.map(row => "{midnight + row.start},{midnight + row.end}").join(";"),
+    )
+
+    expect ran.exit_code == 0 and ran.stderr.is_empty()
+    expect ran.stdout.lines().map(line => line.words().list().join(" "))
+      == model.booked_tables(monday, passes, outages, minimum, terms, scale)
+  }
+}
+
 test "the bookings match the model" (
   rows: List<(Satellite, Time, Time)>,
   stops: List<(Time, Offset)>,
   ranks: [Rank; 3],
   limits: [Offset; 2],
 ) with scenarios {
-  first = Day { year: 2027, month: 1, day: 4 }
-  midnight = first.midnight()
   passes = rows.map(((name, a, b)) => row_between(name.name, a, b))
   outages = stops.map(((a, offset)) => row_between("", a, Time { ..a, offset }))
-  minimum = limits[0].abs()
-  terms = model.Terms {
-    priorities: Map.of(Satellite.all, satellite => (satellite.name, ranks[Int(satellite)])),
-    turnaround: limits[1].abs(),
-  }
-
-  with_tool(() => {
-    for scale in Scale.all {
-      ran = run_booking(
-        passes.map(row => "{row.satellite},{midnight + row.start},{midnight + row.end}").join(";"),
-        terms.priorities.map((name, priority) => "{name},{priority}").join(";"),
-        "--minimum {minimum} --turnaround {terms.turnaround}{option_for(scale)}",
-        outages.map(row => "{midnight + row.start},{midnight + row.end}").join(";"),
-      )
-
-      expect ran.exit_code == 0 and ran.stderr.is_empty()
-      expect ran.stdout.lines().map(line => line.words().list().join(" "))
-        == model.booked_tables(first, passes, outages, minimum, terms, scale)
-    }
-  })
+  terms = terms_of(ranks, limits[1].abs())
+  with_tool(() => expect_model_bookings(passes, outages, limits[0].abs(), terms))
 }
 
 // ## Minutes
@@ -746,5 +752,27 @@ test "in minutes, a pass or a booking that ends at midnight joins no days" with 
       "A 2027-01-05T10:00:00Z 2027-01-05T10:02:20Z 2",
       "A 2027-01-07T10:00:00Z 2027-01-07T10:02:25Z 3",
     ]
+  })
+}
+
+// Tens of seconds, so that passes often end at midnight or cross it, and often tie as they're
+// rounded.
+type Tens = Int where -30 <= it <= 30
+
+// The passes that other tests draw tend to last for days, and leave few groups.
+test "short passes around the midnights match the model, with and without --book" (
+  rows: List<(Satellite, Midnight, Tens, Tens)>,
+  ranks: [Rank; 3],
+) with scenarios {
+  passes = rows.map(
+    ((name, midnight, a, b)) => row_between(
+      name.name,
+      Time { midnight, offset: 10 * a },
+      Time { midnight, offset: 10 * b },
+    )
+  )
+  with_tool(() => {
+    expect_model_tables(monday, passes, [], 20)
+    expect_model_bookings(passes, [], 20, terms_of(ranks, 10))
   })
 }

@@ -101,6 +101,26 @@ fn Scale.parts(self, seconds: [Int], total: Int) -> List<Int> {
   amounts
 }
 
+// Returns the amounts of a satellite's days, and of its passes or bookings. Days that one of those
+// joins are a group. The groups share out the total, and then each shares out its own amount twice.
+fn Scale.week(self, daily: [Int], spans: [(Int, Int)]) -> (List<Int>, List<Int>) {
+  var groups = List<List<Int>>()
+  for date in 0..7 {
+    is_joined = spans.any(((from, to)) => from < date * day < to)
+    if is_joined { groups[groups.size - 1].push(date) } else { groups.push([date]) }
+  }
+
+  amounts = @parts(groups.map(group => group.sum(date => daily[date])), @nearest(daily.sum()))
+  var days = List<Int>(), lengths = List<Int>()
+  for at, group in groups {
+    own = spans.filter(((from, _)) => group.has(from / day))
+    days.append(@parts(group.map(date => daily[date]), amounts[at]))
+    lengths.append(@parts(own.map(((from, to)) => to - from), amounts[at]))
+  }
+
+  (days, lengths)
+}
+
 fn cells(amounts: [Int]) -> Text { amounts.map(n => "{n}").join(" ") }
 
 // Returns the lines of the tables, with one space between cells. The rows' times are seconds from
@@ -110,7 +130,7 @@ pub fn tables(first: Day, passes: [Row], outages: [Row], minimum: Int, scale: Sc
   for name in names_in(passes) {
     (daily, merged) = view_of(name, passes, outages)
     total = scale.nearest(daily.sum())
-    lengths = scale.parts(merged.map(((from, to)) => to - from), total)
+    (days, lengths) = scale.week(daily, merged)
     var short = 0
     for at, (from, to) in merged {
       var line = "{name} {timestamp(first, from)} {timestamp(first, to)} {lengths[at]}"
@@ -122,7 +142,7 @@ pub fn tables(first: Day, passes: [Row], outages: [Row], minimum: Int, scale: Sc
       listed.push(line)
     }
 
-    totals.push("{name} {cells(scale.parts(daily, total))} {total} {merged.size} {short}")
+    totals.push("{name} {cells(days)} {total} {merged.size} {short}")
   }
 
   headings = List.filled_by(7, days => first.plus(days).heading())
@@ -199,12 +219,10 @@ pub fn booked_tables(
     displaced = lengths.filter(length => length >= minimum).sum() - daily.sum()
     (sold, visible) = (scale.nearest(daily.sum()), scale.nearest(lengths.sum()))
     unsold = scale.parts([unusable, displaced], visible - sold)
-    lines.push("{name} {cells(scale.parts(daily, sold))} {sold} {cells(unsold)} {visible}")
-
     own = booked.map(((row, _)) => row).filter(row => row.satellite == name)
-    for at, length in scale.parts(own.map(row => row.end - row.start), sold) {
-      length_by_start[own[at].start] = length
-    }
+    (days, own_lengths) = scale.week(daily, own.map(row => (row.start, row.end)))
+    lines.push("{name} {cells(days)} {sold} {cells(unsold)} {visible}")
+    for at, length in own_lengths { length_by_start[own[at].start] = length }
   }
 
   total = scale.nearest(booked.sum(((row, _)) => row.end - row.start))
