@@ -1,14 +1,7 @@
 # Notes
 
 ## Open questions
-- **In minutes, may an amount be rounded the other way so that its row adds up?** The ticket asks for
-  the nearest minute, but two passes of 90 seconds would then show 2 and 2 with a total of 3, against
-  rules 1 and 14. Those rules are kept, so the passes show 2 and 1. Wherever the nearest minutes add
-  up, they're what's shown.
-- **In minutes, should the bookings of all satellites add up to their title?** They needn't: two
-  satellites with 90 seconds each show 2 and 2, under "3 minutes in all". No rule covers that sum, so
-  each is the nearest minute, as the ticket asks. To make them agree, one customer's minutes would
-  have to depend on another's.
+None.
 
 ## Rules that must always hold
 1. A satellite's pass durations add up exactly to its weekly total, and so do its daily totals,
@@ -37,6 +30,8 @@
 17. No amount in minutes is a whole minute or more away from the seconds that it stands for.
 18. `--minutes` changes only how amounts are shown. The same passes and bookings are listed, in the
     same order, with the same times and the same SHORT and CUT marks.
+19. In minutes, each group of a satellite's days adds up exactly to its passes or bookings. Days that
+    one of those joins across midnight are a group, and any other day is a group alone.
 
 ## Other rules
 - Passes that touch, where one sets at the second that the next rises, merge into one.
@@ -79,5 +74,5 @@
   with half a minute going up. So are the parts of a total, unless they then wouldn't add up to it.
 - Where they wouldn't, as few parts as possible are rounded the other way. Those with the most seconds
   over a whole minute go up, and among equals the earlier, or `unusable` before `displaced`.
-- A satellite's days and its passes are rounded separately, so in minutes one day's passes needn't add
-  up to that day. The same goes for its bookings.
+- That goes for each sum by itself: the groups of days in the week, the days in a group, and the
+  passes or bookings in a group.

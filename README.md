@@ -95,12 +95,21 @@ Nothing else changes. The files, `--minimum` and `--turnaround` stay in seconds,
 still judged by seconds, and a pass or a booking that comes to 0 minutes is still listed.
 
 Amounts are rounded to the nearest minute, and half a minute up. But **a satellite's amounts always add
-up to its totals**. Where the nearest minutes wouldn't, as few as possible are rounded the other way.
-Above, ISS has 25 minutes in all, so its 5½ minutes on Wednesday show as 5, and its pass of 9½ as 9.
-`total`, `booked` and `visible` are always the nearest minute, and no amount is a whole minute off.
+up to its totals, and its days agree with its passes**. Days that a pass joins across midnight form a
+group, and any other day is a group alone. A pass that only starts or ends at midnight joins nothing.
+The groups are rounded to add up to `total`. Then each group's days are rounded to add up to that
+group, and so are its passes. With `--book`, the same goes for bookings and `booked`.
 
-**A day may differ from the sum of that day's passes or bookings,** since the days are rounded apart
-from them. A day can show 3 while its only pass shows 2.
+At each step, where the nearest minutes wouldn't add up, as few as possible are rounded the other way.
+Above, ISS has 25 minutes in all, so the 9½ of its Tuesday and Wednesday come to 9. Those days show 4
+and 5, and the pass that joins them shows 9. `total`, `booked` and `visible` are always the nearest
+minute, and no amount is a whole minute off.
+
+**A booking can show a minute more than its pass,** since the minutes with and without `--book` are
+rounded apart.
+
+**A finished day's minutes can change by one** as later passes are logged, since the days have to add
+up to the week.
 
 **The title of the bookings may differ from the sum of the rows below it.** It's the nearest minute to
 all the booked seconds, while each satellite's rows add up to its own `booked`. Two satellites with 90
@@ -138,9 +147,10 @@ Give them the week that you tallied, or the numbers come out under the wrong dat
 checks that, but nothing does while your program runs.
 
 spans.stet has the arithmetic on seconds, weeks.stet the calendar, and antenna.stet the search for
-free time. input.stet reads the CSV, report.stet lays out the tables, and units.stet rounds their
-amounts. The command is in src/tally/. The readers in input.stet refuse the same files as the
-command, apart from one that leaves a satellite out, but `tally` itself takes any times.
+free time. input.stet reads the CSV, and report.stet lays out the tables. units.stet rounds parts
+to a total, and amounts.stet does that for a satellite's groups of days. The command is in src/tally/.
+The readers in input.stet refuse the same files as the command, apart from one that leaves a satellite
+out, but `tally` itself takes any times.
 
 ## What's proved
 The proofs go by a satellite's exact name. `ISS` and `iss` are two satellites, as are `NOAA 19` and
@@ -187,8 +197,9 @@ Around those answers:
   - No amount in a cell is a whole minute or more from its seconds.
   - A satellite's days add up to its `total` or `booked`, and so do its passes or bookings. `booked`,
     `unusable` and `displaced` add up to `visible`.
-  - `total`, `booked` and `visible` are the nearest minute. So are the other amounts, apart from as few
-    as those sums need.
+  - Each group of days adds up exactly to its own passes or bookings.
+  - `total`, `booked` and `visible` are the nearest minute. So are the groups and the other amounts,
+    apart from as few as each of those sums needs.
 - **The command.** It tallies the week and the files that its options name, so a file of outages that
   can't be read is never taken for none. With `--book`, it books that tally by the file, the minimum
   and the turnaround that were given. It asks for the tables in minutes exactly if `--minutes` was

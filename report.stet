@@ -10,6 +10,7 @@ must only panic explicitly
 
 import time { Date, Timestamp }
 import unicode { Align }
+import ./amounts { Amounts, agree, are_lengths }
 import ./antenna { Booking }
 import ./booking { Schedule, Share, spans_of }
 import ./tally { Coverage, is_short }
@@ -114,6 +115,7 @@ fn totals_table(week: Week, satellites: [Satellite], minimum: Int, unit: Unit) -
   claim result.size == 1 + satellites.size and result[0] == totals_header(week)
   claim every at, satellite in satellites {
     is_totals_row(result[1 + at], week, satellite, minimum, unit)
+      and result[1 + at] == totals_row(satellite, minimum, unit)
   }
 
   var rows: List<List<Text>> = [totals_header(week)]
@@ -123,6 +125,7 @@ fn totals_table(week: Week, satellites: [Satellite], minimum: Int, unit: Unit) -
     // The rows so far are those of the satellites so far.
     invariant every done in 0..at {
       is_totals_row(rows[1 + done], week, satellites[done], minimum, unit)
+        and rows[1 + done] == totals_row(satellites[done], minimum, unit)
     }
 
     rows.push(totals_row(satellite, minimum, unit))
@@ -146,6 +149,7 @@ fn days_header(week: Week, last_headings: List<Text>) -> List<Text> {
 
 fn totals_row(satellite: Satellite, minimum: Int, unit: Unit) -> List<Text> {
   claim is_totals_row(result, satellite.coverage.week, satellite, minimum, unit)
+  claim days_in(result) == Amounts.of(satellite.coverage, unit).days
 
   coverage = satellite.coverage
   var row = days_row(satellite.name, coverage, unit)
@@ -157,30 +161,20 @@ fn totals_row(satellite: Satellite, minimum: Int, unit: Unit) -> List<Text> {
 // Returns the cells that both kinds of totals begin with: the name, each day, and the week.
 fn days_row(name: Str, coverage: Coverage, unit: Unit) -> List<Text> {
   claim result.size == 9 and shows_days(result, coverage.week, name, coverage.passes, unit)
+  claim days_in(result) == Amounts.of(coverage, unit).days
 
-  total = unit.round(coverage.total)
-  daily = List.filled_by(7, day => coverage.daily[coverage.week.first_day + day])
-  proof days_add_up(coverage, daily)
-  amounts = unit.round_parts(daily, total)
+  days = Amounts.of(coverage, unit).days
   var row: List<Text> = [name]
-  for day, amount in amounts {
+  for day, amount in days {
     invariant row.size == 1 + day and row[0] == name
-    invariant every done in 0..day { shows(row[1 + done], amounts[done]) }
+    invariant every done in 0..day { shows(row[1 + done], days[done]) }
 
     row.push("{amount}")
   }
 
-  row.push("{total}")
-  prove row[1..8].map(cell => number_in(cell)) == amounts
+  row.push("{unit.round(coverage.total)}")
+  prove days_in(row) == days
   row
-}
-
-// Returns the length of each of the coverage's passes. They add up to the total in its row.
-fn lengths_of(coverage: Coverage, unit: Unit) -> List<Int> {
-  claim are_lengths(result, coverage, unit)
-
-  seconds = coverage.passes.spans.map(pass => Int(pass.seconds()))
-  unit.round_parts(seconds, unit.round(coverage.total))
 }
 
 fn passes_table(satellites: [Satellite], minimum: Int, unit: Unit) -> List<List<Text>> {
@@ -196,11 +190,12 @@ fn passes_table(satellites: [Satellite], minimum: Int, unit: Unit) -> List<List<
 fn pass_rows(satellite: Satellite, minimum: Int, unit: Unit) -> List<List<Text>> {
   claim result.size == satellite.coverage.passes.spans.size
   claim every at, pass in satellite.coverage.passes.spans {
-    result[at] == pass_row(satellite.name, pass, lengths_of(satellite.coverage, unit)[at], minimum)
+    result[at]
+      == pass_row(satellite.name, pass, Amounts.of(satellite.coverage, unit).lengths[at], minimum)
   }
 
   passes = satellite.coverage.passes.spans
-  lengths = lengths_of(satellite.coverage, unit)
+  lengths = Amounts.of(satellite.coverage, unit).lengths
   List.filled_by(passes.size, at => pass_row(satellite.name, passes[at], lengths[at], minimum))
 }
 
@@ -228,6 +223,7 @@ fn shares_table(week: Week, shares: Map<Text, Share>, unit: Unit) -> List<List<T
 
 fn share_row(name: Str, share: Share, unit: Unit) -> List<Text> {
   claim result.size == 12 and shows_days(result, share.booked.week, name, share.booked.passes, unit)
+  claim days_in(result) == Amounts.of(share.booked, unit).days
   claim shows_amount(result[9], share.unusable, unit)
     and shows_amount(result[10], share.displaced, unit)
   claim shows(result[11], unit.nearest(share.visible))
@@ -262,7 +258,7 @@ fn bookings_table(schedule: Schedule, unit: Unit) -> List<List<Text>> {
   rows
 }
 
-// Returns the length of each booking. A satellite's are rounded together, to add up to `booked`.
+// Returns the length of each booking. A satellite's are rounded together with its days.
 fn booking_lengths(schedule: Schedule, unit: Unit) -> List<Int> {
   claim result.size == schedule.bookings.size
   claim every at, booking in schedule.bookings {
@@ -270,7 +266,7 @@ fn booking_lengths(schedule: Schedule, unit: Unit) -> List<Int> {
   }
 
   claim every name, share in schedule.shares {
-    are_lengths(lengths_for(name, schedule.bookings, result), share.booked, unit)
+    lengths_for(name, schedule.bookings, result) == Amounts.of(share.booked, unit).lengths
   }
 
   bookings = schedule.bookings
@@ -311,13 +307,19 @@ fn lengths_by_satellite(shares: Map<Text, Share>, unit: Unit) -> Map<Text, List<
     result.has(name) and are_lengths(result[name], share.booked, unit)
   }
 
+  claim every name, share in shares { result[name] == Amounts.of(share.booked, unit).lengths }
+
   var lengths = Map<Text, List<Int>>()
   for name, share in shares {
     invariant every done, own in shares {
       _rest.has(done) or (lengths.has(done) and are_lengths(lengths[done], own.booked, unit))
     }
 
-    lengths[name] = lengths_of(share.booked, unit)
+    invariant every done, own in shares {
+      _rest.has(done) or lengths.get(done) == Amounts.of(own.booked, unit).lengths
+    }
+
+    lengths[name] = Amounts.of(share.booked, unit).lengths
   }
 
   lengths
@@ -388,17 +390,7 @@ spec fn shows_days(row: [Text], week: Week, name: Str, seconds: Timeline, unit: 
       shows_amount(row[1 + day], seconds.count_in(day_span(week.first_day + day)), unit)
     })
     and shows(row[8], unit.nearest(seconds.count_in(week.span())))
-    and unit.are_parts(
-      row[1..8].map(cell => number_in(cell)),
-      range_list(0, 7).map(day => seconds.count_in(day_span(week.first_day + day))),
-      number_in(row[8]),
-    )
-}
-
-// Whether the amounts stand for the coverage's passes, and add up to the total in its row.
-spec fn are_lengths(amounts: [Int], coverage: Coverage, unit: Unit) -> Bool {
-  seconds = coverage.passes.spans.map(pass => pass.end - pass.start)
-  unit.are_parts(amounts, seconds, unit.nearest(coverage.total))
+    and days_in(row).sum() == number_in(row[8])
 }
 
 // Those of the lengths that are at the positions of the satellite's bookings.
@@ -422,15 +414,4 @@ spec fn is_totals_row(
     and shows_days(row, week, satellite.name, passes, unit)
     and shows(row[9], passes.spans.size)
     and shows(row[10], passes.spans.count(pass => pass.end - pass.start < minimum))
-}
-
-// Whether the days and the passes come to the same amount up to each midnight that no pass crosses.
-// So the days between two such midnights add up to their own passes.
-spec fn agree(days: [Int], lengths: [Int], coverage: Coverage) -> Bool {
-  passes = coverage.passes.spans
-  days.size == 7 and lengths.size == passes.size and every day in 0..=7 {
-    midnight = (coverage.week.first_day + day) * 86_400
-    (any pass in passes { pass.start < midnight < pass.end })
-      or days[..day].sum() == lengths[..passes.count(pass => pass.start < midnight)].sum()
-  }
 }

@@ -1,26 +1,6 @@
 // Lemmas for the sums in the tables.
 part of report
 
-proof fn days_add_up(coverage: Coverage, daily: [Int]) {
-  require daily.size == 7
-  require every day, seconds in daily { seconds == coverage.daily[coverage.week.first_day + day] }
-  claim daily == range_list(0, 7)
-    .map(day => coverage.passes.count_in(day_span(coverage.week.first_day + day)))
-  claim daily.sum() == coverage.total
-  claim every seconds in daily { seconds >= 0 }
-
-  first_days_add_up(coverage.passes, coverage.week, daily)
-}
-
-proof fn first_days_add_up(seconds: Timeline, week: Week, daily: [Int]) {
-  require daily.size <= 7
-  require every day, count in daily { count == seconds.count_in(day_span(week.first_day + day)) }
-  claim daily.sum() == range_list(week.span().start, week.span().start + daily.size * 86_400)
-    .count(second => seconds.has(second))
-
-  if daily.size > 0 { first_days_add_up(seconds, week, daily[..daily.size - 1]) }
-}
-
 // How many bookings the satellite has before this one.
 spec fn place_of(bookings: [Booking], at: Int) -> Int {
   booking = bookings.get(at) else return 0
@@ -77,8 +57,8 @@ proof fn dealt_lengths_are_right(
     is_in_its_place(schedule.bookings, at)
   }
 
-  claim every name, share in schedule.shares {
-    are_lengths(lengths_for(name, schedule.bookings, lengths), share.booked, unit)
+  claim every name, _ in schedule.shares {
+    lengths_for(name, schedule.bookings, lengths) == by_satellite[name]
   } by {
     are_dealt_in_order(name, schedule.bookings, lengths, by_satellite[name], lengths.size)
   }
@@ -87,7 +67,8 @@ proof fn dealt_lengths_are_right(
 proof fn seconds_are_lengths(schedule: Schedule, seconds: [Int]) {
   require seconds == schedule.bookings.map(booking => booking.span.end - booking.span.start)
   claim every name, share in schedule.shares {
-    are_lengths(lengths_for(name, schedule.bookings, seconds), share.booked, :seconds)
+    lengths_for(name, schedule.bookings, seconds)
+      == share.booked.passes.spans.map(span => span.end - span.start)
   } by {
     own = share.booked.passes.spans.map(span => span.end - span.start)
     prove every at, booking in schedule.bookings {
