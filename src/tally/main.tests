@@ -220,6 +220,43 @@ test "a second end is refused, though another column follows it" with scenarios 
   })
 }
 
+fn number_in_header(file: Str) -> CommandResult {
+  refusal(
+    "{file}: line 1: a heading is a whole number, so look for a row that has joined the header"
+  )
+}
+
+// Returns the row of totals that `run_with_outages` prints.
+fn totals_with(outages: Str) -> Text { rows_of(run_with_outages(outages))[0] }
+
+test "a row that's appended to a header with no line break doesn't vanish" with scenarios {
+  with_tool(() => {
+    expect run_with_outages("start,end,note1799056900,1799057200,repair")
+      == number_in_header("down")
+
+    write_file("joined", "satellite,rise,set,noteA,1799056800,1799057400,ok")
+    expect run_command("joined {this_week}") == number_in_header("joined")
+  })
+}
+
+test "an honest heading that's a whole number is refused too" with scenarios {
+  heading = each("2027", "+50.0")
+  with_tool(() => {
+    expect run_with_outages("start,end,{heading}\n") == number_in_header("down")
+  })
+}
+
+test "a heading may hold a number, and a missing column is reported first" with scenarios {
+  with_tool(() => {
+    for line_end in ["", "\n"] {
+      expect totals_with("start,end,note 2{line_end}") == "ISS 600 0 0 0 0 0 0 600 1 0"
+    }
+
+    expect run_with_outages("1799056900,1799057200")
+      == refusal("down: line 1: the header has no column called start")
+  })
+}
+
 test "a wrong option is refused" with scenarios {
   with_tool(() => {
     expect run_command("passes --week 2027-01-04 --minimum -1")
