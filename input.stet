@@ -56,6 +56,9 @@ pub fn read_passes(text: Str) -> List<Pass> fails BadLine | csv.ParseError | csv
   // **No line is hidden in another row's cell.**
   claim if succeeds { has_one_line_rows(text) }
 
+  // **No row's numbers are taken for headings.**
+  claim if succeeds { has_no_number_heading(text) }
+
   // **No column is picked from two that could be meant.**
   claim if succeeds {
     never_repeats(text, "satellite") and never_repeats(text, "rise") and never_repeats(text, "set")
@@ -105,6 +108,9 @@ pub fn read_outages(text: Str) -> List<Span> fails BadLine | csv.ParseError | cs
   // **No line is hidden in another row's cell.**
   claim if succeeds { has_one_line_rows(text) }
 
+  // **No row's numbers are taken for headings.**
+  claim if succeeds { has_no_number_heading(text) }
+
   // **No column is picked from two that could be meant.**
   claim if succeeds { never_repeats(text, "start") and never_repeats(text, "end") }
 
@@ -147,6 +153,9 @@ pub fn read_priorities(text: Str) -> Map<Text, Priority>
 
   // **No line is hidden in another row's cell.**
   claim if succeeds { has_one_line_rows(text) }
+
+  // **No row's numbers are taken for headings.**
+  claim if succeeds { has_no_number_heading(text) }
 
   // **No column is picked from two that could be meant.**
   claim if succeeds {
@@ -404,6 +413,12 @@ spec fn has_no_break(cell: [u8]) -> Bool {
   every byte in cell { byte != '\n' and byte != '\r' }
 }
 
+// Whether the file has a header, in which no heading is a whole number.
+spec fn has_no_number_heading(text: Str) -> Bool {
+  header = rows_of(text).first() else return false
+  every heading in header { not spells_a_number(heading.trim()) }
+}
+
 // Whether the file has a header, in which no two columns are called `name`.
 spec fn never_repeats(text: Str, name: Str) -> Bool {
   header = rows_of(text).first() else return false
@@ -458,6 +473,15 @@ spec fn is_called(heading: [u8], name: Str) -> Bool {
 spec fn spells(text: [u8], number: Int) -> Bool {
   parsed_int(text) == number or any point in 0..text.size {
     parsed_int(text[..point]) == number
+      and text[point] == '.'
+      and every digit in text[point + 1..] { digit == '0' }
+  }
+}
+
+// Whether the text is a whole number of any size, with or without a point and some zeros after it.
+spec fn spells_a_number(text: [u8]) -> Bool {
+  parsed_int(text) is not none or any point in 0..text.size - 1 {
+    parsed_int(text[..point]) is not none
       and text[point] == '.'
       and every digit in text[point + 1..] { digit == '0' }
   }

@@ -220,6 +220,64 @@ test "other columns change nothing, whatever they're called and wherever they ar
   expect read_outages(file) == [span]
 }
 
+test "a row that has joined the header is never lost, wherever its times stand" (
+  layout: Layout,
+  span: Span,
+  words: Words,
+  others: List<(u8, Heading, Words)>,
+) {
+  var header: List<Text> = ["satellite", "rise", "set"]
+  var row: List<Text> = [words.text, "{span.start}", "{span.end}{each("", ".0")}"]
+  for (position, heading, note) in others {
+    at = Int(position) % (header.size + 1)
+    header.insert(at, heading.text)
+    row.insert(at, note.text)
+  }
+
+  passes = layout.line(header) + layout.line(row)
+  outages = passes.replace("rise", "start").replace("set", "end")
+  expect refusal_of_passes(passes)?.contains("line 1") == true
+  expect refusal_of(outages)?.contains("line 1") == true
+}
+
+const number_heading: Str =
+  "line 1: a heading is a whole number, so look for a row that has joined the header"
+
+test "a heading that's a whole number is refused in any file, however large or however written" {
+  heading = each(
+    "0",
+    "-7",
+    "+050",
+    " 50\t",
+    "\"50\"",
+    "50.000",
+    "1799056800000",
+    "99999999999999999999",
+    "-99999999999999999999.0",
+  )
+
+  var header: List<Text> = ["satellite", "rise", "set", "start", "end", "priority"]
+  header.insert(each(0, 3, 6), heading)
+  file = "{header.join(",")}\nISS,1,1,1,1,1,1\n"
+  expect refusal_of(file) == number_heading
+  expect refusal_of_passes(file) == number_heading
+  expect refusal_of_priorities(file) == number_heading
+}
+
+test "a heading is a number just if it would be read as a time" (picks: List<u8>) {
+  heading =
+    picks.first_items(5).map(pick => ["0", "5", ".", "+", "-", " ", "e"][Int(pick) % 7]).join("")
+  is_time = refusal_of("start,end\n{heading},99999\n") is none
+  expect refusal_of("start,end,{heading}\n") == if is_time { number_heading } else { none }
+}
+
+test "any missing column is reported before a heading that's a number" {
+  expect refusal_of("2027,start\n") == "line 1: the header has no column called end"
+  expect refusal_of_passes("2027,satellite,rise\n") == "line 1: the header has no column called set"
+  expect refusal_of_priorities("2027,satellite\n")
+    == "line 1: the header has no column called priority"
+}
+
 fn refusal_of(outages: Str) -> Text? {
   _ = read_outages(outages) catch e { return "{e}" }
   none
