@@ -1,7 +1,10 @@
 # Notes
 
 ## Open questions
-None.
+- **Should an unfinished outage that has joined the header be refused too?** Append `1799056900,,repair`
+  to a bare `start,end,note`, and no heading is a whole number, so the file is accepted with no outages.
+  On a line of its own, that row would be refused. To catch it, an honest heading such as `note2` would
+  have to be refused as well, which the ticket doesn't ask for.
 
 ## Rules that must always hold
 1. A satellite's pass durations add up exactly to its weekly total, and so do its daily totals,
@@ -32,6 +35,7 @@ None.
     same order, with the same times and the same SHORT and CUT marks.
 19. In minutes, each group of a satellite's days adds up exactly to its passes or bookings. Days that
     one of those joins across midnight are a group, and any other day is a group alone.
+20. No pass or outage is lost in a header: no file is accepted with a heading that's a whole number.
 
 ## Other rules
 - Passes that touch, where one sets at the second that the next rises, merge into one.
@@ -56,6 +60,8 @@ None.
   characters is blank. `tally` itself takes any names.
 - A file needs its header even if it has no rows. Columns may be in any order and any case, and others
   are ignored, even if they share a name. Two with the name of a column that's read are refused.
+- A heading that's a whole number is refused however large it is, but only after every column that's
+  read has been found, and found once.
 - A line break in a quoted cell is reported by the line where its row begins, even if that row has
   wrong times, too many or too few cells, or a wrong quote on a later line. A quote that's never
   closed, or a lone CR outside quotes, is refused with a message of its own.

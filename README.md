@@ -35,6 +35,10 @@ Each cell has to be on one line. A file is refused if any cell holds a line brea
 the header or in a column that isn't read, since two stray quotes could hide an outage there. So an
 honest note of several lines is refused too. Quoted cells on one line are fine.
 
+A file is refused if any heading is a whole number, written in any way that a time may be, since a row
+that's appended to a header with no line break would vanish into it. So **an honest heading such as
+`2027` is refused too**. One such as `note 2` is fine.
+
 A file needn't end with a line break, so **one that was cut short may be accepted**. Its last rows
 are then missing, and its last cell may be wrong, as when `NOAA 19` becomes `NOAA 1`.
 
@@ -183,6 +187,7 @@ Around those answers:
   - Each row below its header becomes exactly one pass, outage or priority, with that row's name and
     numbers. No column that's read shares its heading with another.
   - No cell holds a line break, so no row hides another line.
+  - No heading is a whole number.
   - No time is after the year 9999, and no satellite has two priorities.
   - No two different names in it look the same. What counts as looking the same is only tested.
 - **The tables' cells.** Printing them, with the titles and the headings, is only tested. That includes
@@ -216,6 +221,7 @@ a time is written. They can't know that a file is complete, or that its times ar
   quoting and line endings, and with any other columns.
 - That the rows which the proofs speak of are the file's lines, less the empty ones. Files of good,
   empty and stray-quoted lines are compared with reading each line alone.
+- That a pass or an outage which has joined the header gets its file refused, in any order of columns.
 - Which names look the same: those that differ only by invisible characters, by the kind or number of
   spaces between words, or by how an accent is encoded. A tab in place of a space isn't caught. Names
   are checked as a file is read, so `tally` itself takes any two names as two.

@@ -29,6 +29,7 @@ pub type Problem =
   | ends_before_start
   | line_break_in_cell
   | listed_on_line(Int)
+  | number_in_header
 
 pub BadLine is Shown {
   fn text(self) -> Text {
@@ -42,6 +43,8 @@ pub BadLine is Shown {
       :line_break_in_cell =>
         "a cell holds a line break, so look for a stray quote or put the cell on one line"
       :listed_on_line(first) => "the satellite is already listed on line {first}"
+      :number_in_header =>
+        "a heading is a whole number, so look for a row that has joined the header"
     }
 
     "line {@line}: {reason}"
@@ -78,6 +81,7 @@ pub fn read_passes(text: Str) -> List<Pass> fails BadLine | csv.ParseError | csv
   satellite_column = find_column(reader, "satellite")
   rise_column = find_column(reader, "rise")
   set_column = find_column(reader, "set")
+  check_header(reader)
   while next_row(edit reader) {
     invariant is_after(reader, rows, passes.size)
     invariant every at in 0..passes.size + 1 { is_one_line(rows[at]) }
@@ -124,6 +128,7 @@ pub fn read_outages(text: Str) -> List<Span> fails BadLine | csv.ParseError | cs
   width = reader.row.size
   start_column = find_column(reader, "start")
   end_column = find_column(reader, "end")
+  check_header(reader)
   while next_row(edit reader) {
     invariant is_after(reader, rows, outages.size)
     invariant every at in 0..outages.size + 1 { is_one_line(rows[at]) }
@@ -175,6 +180,7 @@ pub fn read_priorities(text: Str) -> Map<Text, Priority>
   width = reader.row.size
   satellite_column = find_column(reader, "satellite")
   priority_column = find_column(reader, "priority")
+  check_header(reader)
   while next_row(edit reader) {
     invariant is_after(reader, rows, priorities.size)
     invariant every at in 0..priorities.size + 1 { is_one_line(rows[at]) }
@@ -258,6 +264,17 @@ fn find_column(reader: csv.Reader, name: Str) -> Column {
   }
 
   Column { name, at }
+}
+
+// Refuses a header, which has to be the reader's row, if a heading is a whole number. A row that's
+// appended to a header with no line break becomes more headings, and would be lost. Nothing tells
+// its times from an honest heading such as 2027, so both are refused.
+fn check_header(reader: csv.Reader) {
+  claim succeeds == every heading in reader.row { not spells_a_number(heading.bytes.trim()) }
+
+  if reader.row.any(heading => is_whole_number(heading)) {
+    fail BadLine { line: reader.line, problem: :number_in_header }
+  }
 }
 
 fn check_row(reader: csv.Reader, width: Int) {
@@ -352,20 +369,34 @@ fn parse_priority(text: Str) -> Priority {
   Priority.of(parse_whole(text)) else fail BadNumber.below_one
 }
 
-// A spreadsheet may write 5 as 5.0.
 fn parse_whole(text: Str) -> Int {
   claim if succeeds { spells(text.trim(), result) }
 
   if text.is_blank() { fail BadNumber.empty }
-  (whole, fraction) = text.trim().cut('.')
-  if fraction is some(digits) and (digits.is_empty() or digits.bytes.any(digit => digit != '0')) {
-    fail BadNumber.not_whole
-  }
-
+  whole = whole_part(text) else fail BadNumber.not_whole
   whole.parse_int() catch e {
     is_too_large = e is :too_large and not whole.starts_with("-")
     fail if is_too_large { BadNumber.too_large } else { BadNumber.not_whole }
   }
+}
+
+// Whether the text is written as a time is, even if it's too large to be one.
+fn is_whole_number(text: Str) -> Bool {
+  claim result == spells_a_number(text.trim())
+
+  whole = whole_part(text) else return false
+  _ = whole.parse_int() catch e { return e is :too_large }
+  true
+}
+
+// Returns what comes before the point, if only zeros follow it. A spreadsheet may write 5 as 5.0.
+fn whole_part(text: Str) -> Str? {
+  (whole, fraction) = text.trim().cut('.')
+  if fraction is some(digits) and (digits.is_empty() or digits.bytes.any(digit => digit != '0')) {
+    return none
+  }
+
+  whole
 }
 
 // ## What a file says, for the claims
