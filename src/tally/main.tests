@@ -220,6 +220,24 @@ test "a second end is refused, though another column follows it" with scenarios 
   })
 }
 
+test "a second end is refused, though a character that doesn't show hides it" with scenarios {
+  header = each("start,end,end\u{a0}", "start,end,end\u{200b}", "start,E\u{200b}ND,end")
+  with_tool(() => {
+    expect run_with_outages("{header}\n1799056900,1799057000,1799057200\n")
+      == refusal("down: {csv.ParseError { line: 1, kind: :duplicate_column }}")
+  })
+}
+
+test "a heading that's only like end doesn't supply it, and a longer one is ignored"
+    with scenarios {
+  with_tool(() => {
+    expect run_with_outages("start,end\u{a0}\n1799056900,1799057000\n")
+      == refusal("down: line 1: the header has no column called end")
+    expect totals_with("start,end,end 2\n1799056900,1799057000,1799057200\n")
+      == "ISS 500 0 0 0 0 0 0 500 2 1"
+  })
+}
+
 fn number_in_header(file: Str) -> CommandResult {
   refusal(
     "{file}: line 1: a heading is a whole number, so look for a row that has joined the header"
