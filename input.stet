@@ -450,12 +450,12 @@ spec fn has_no_number_heading(text: Str) -> Bool {
   every heading in header { not spells_a_number(heading.trim()) }
 }
 
-// Whether the file has a header, in which no two columns are called `name`.
+// Whether the file has a header, in which no two columns could be taken for the one called `name`.
 spec fn never_repeats(text: Str, name: Str) -> Bool {
   header = rows_of(text).first() else return false
   every j in 0..header.size {
     every i in 0..j {
-      not (is_called(header[i], name) and is_called(header[j], name))
+      not (could_mean(header[i], name) and could_mean(header[j], name))
     }
   }
 }
@@ -498,6 +498,13 @@ spec fn has_number(header: [List<u8>], row: [List<u8>], column: Str, number: Int
 // Whether the heading is `name`, apart from its case and the space around it.
 spec fn is_called(heading: [u8], name: Str) -> Bool {
   heading.trim().map(byte => byte.lower_ascii()) == name.bytes
+}
+
+// Whether the heading is called `name`, or looks as if it were.
+spec fn could_mean(heading: [u8], name: Str) -> Bool {
+  is_called(heading, name) or any text: Text {
+    text.bytes == heading and appearance(text).lower_ascii() == name
+  }
 }
 
 // Whether the text is this number in decimal, with or without a point and zeros after it.

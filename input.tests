@@ -505,6 +505,33 @@ test "names are accepted just if a person can see each, and tell them apart" (
   expect read_passes(file) == names.map(name => pass_of(name.text, 0, 1))
 }
 
+test "a heading repeats a column just if a person would see the same word, in any case" (
+  pieces: List<(u8, Piece)>,
+  is_upper: Bool,
+  is_first: Bool,
+) {
+  name = each("satellite", "rise", "set", "start", "end", "priority")
+  word: Text = if is_upper { name.upper_ascii() } else { name }
+  var text = word.char_list().map(char => "{char}")
+  var seen = copy text
+  for (position, piece) in pieces.first_items(3) {
+    at = Int(position) % (text.size + 1)
+    text.insert(at, piece.text)
+    seen.insert(at, piece.seen)
+  }
+
+  others = "satellite,rise,set,start,end,priority"
+  header = if is_first { "{text.join("")},{others}" } else { "{others},{text.join("")}" }
+  file = "{header}\n1,1,1,1,1,1,1\n"
+  is_alike = seen.join("").trim().lower_ascii() == name
+  refusal = if is_alike { "{csv.ParseError { line: 1, kind: :duplicate_column }}" } else { none }
+  expect refusal_of(file) == if name is "start" | "end" { refusal } else { none }
+  expect refusal_of_passes(file)
+    == if name is "satellite" | "rise" | "set" { refusal } else { none }
+  expect refusal_of_priorities(file)
+    == if name is "satellite" | "priority" { refusal } else { none }
+}
+
 test "no character gives two satellites the same printed name" {
   // This range has each kind of character that the tables leave out or replace.
   for code in 0..0x2100 {
