@@ -36,6 +36,7 @@
 19. In minutes, each group of a satellite's days adds up exactly to its passes or bookings. Days that
     one of those joins across midnight are a group, and any other day is a group alone.
 20. No pass or outage is lost in a header: no file is accepted with a heading that's a whole number.
+21. No column is picked from two whose headings look the same.
 
 ## Other rules
 - Passes that touch, where one sets at the second that the next rises, merge into one.
@@ -59,7 +60,8 @@
   number of spaces between words, or by how an accent is encoded. A name of only invisible or control
   characters is blank. `tally` itself takes any names.
 - A file needs its header even if it has no rows. Columns may be in any order and any case, and others
-  are ignored, even if they share a name. Two with the name of a column that's read are refused.
+  are ignored, even if they share a name. Two with the name of a column that's read are refused, as
+  are two that would look the same as satellites' names. Case means that of the letters A to Z.
 - A heading that's a whole number is refused however large it is, but only after every column that's
   read has been found, and found once.
 - A line break in a quoted cell is reported by the line where its row begins, even if that row has

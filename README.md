@@ -39,6 +39,9 @@ A file is refused if any heading is a whole number, written in any way that a ti
 that's appended to a header with no line break would vanish into it. So **an honest heading such as
 `2027` is refused too**. One such as `note 2` is fine.
 
+A file is also refused if a second heading looks like that of a column that's read, case aside, as
+`end` does with a no-break space after it. Such a heading alone doesn't supply the column.
+
 A file needn't end with a line break, so **one that was cut short may be accepted**. Its last rows
 are then missing, and its last cell may be wrong, as when `NOAA 19` becomes `NOAA 1`.
 
@@ -185,7 +188,7 @@ Around those answers:
   the next week begins. Only a date after 9999-12-24 has no week.
 - **The files.** If a file is accepted:
   - Each row below its header becomes exactly one pass, outage or priority, with that row's name and
-    numbers. No column that's read shares its heading with another.
+    numbers. No column that's read has a heading that's the same as another, or looks the same.
   - No cell holds a line break, so no row hides another line.
   - No heading is a whole number.
   - No time is after the year 9999, and no satellite has two priorities.
@@ -222,7 +225,7 @@ a time is written. They can't know that a file is complete, or that its times ar
 - That the rows which the proofs speak of are the file's lines, less the empty ones. Files of good,
   empty and stray-quoted lines are compared with reading each line alone.
 - That a pass or an outage which has joined the header gets its file refused, in any order of columns.
-- Which names look the same: those that differ only by invisible characters, by the kind or number of
+- Which names or headings look the same: those that differ only by invisible characters, by the kind or number of
   spaces between words, or by how an accent is encoded. A tab in place of a space isn't caught. Names
   are checked as a file is read, so `tally` itself takes any two names as two.
 - Reading the options from the command line, and exiting with 2 for a wrong one.

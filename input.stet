@@ -245,22 +245,26 @@ fn next_row(edit reader: csv.Reader) -> Bool {
   has_row
 }
 
-// Finds a column in the header, which has to be the reader's row. A second column of that name is
-// refused, since either could be meant.
+// Finds a column in the header, which has to be the reader's row. A second column of that name, or
+// one that only looks as if it were, is refused, since either could be meant.
 fn find_column(reader: csv.Reader, name: Str) -> Column {
   claim if succeeds {
     result.at < reader.row.size and is_called(reader.row[result.at], name)
   }
 
   claim if succeeds {
-    every at, heading in reader.row { not is_called(heading, name) or at == result.at }
+    every at, heading in reader.row { not could_mean(heading, name) or at == result.at }
   }
 
   headings = reader.row.map(heading => heading.trim().lower_ascii())
   at = headings.find_where(heading => heading == name)
     else fail BadLine { line: reader.line, problem: :no_column(name) }
-  if headings[at + 1..].has(name) {
-    fail csv.ParseError { line: reader.line, kind: :duplicate_column }
+  for other, heading in reader.row {
+    invariant every done in 0..other { not could_mean(reader.row[done], name) or done == at }
+
+    if other != at and (headings[other] == name or appearance(heading).lower_ascii() == name) {
+      fail csv.ParseError { line: reader.line, kind: :duplicate_column }
+    }
   }
 
   Column { name, at }
