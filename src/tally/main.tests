@@ -90,6 +90,28 @@ test "a name that's only an invisible mark is blank" with scenarios {
   })
 }
 
+fn control_in_name(file: Str, line: Int) -> CommandResult {
+  refusal("{file}: line {line}: the name holds a tab or a line or page separator, so use a space")
+}
+
+test "a tab in place of a name's space doesn't get its seconds counted twice" with scenarios {
+  name = "NOAA{each("\t", "\u{b}", "\u{c}", "\u{85}", "\u{2028}", "\u{2029}")}19"
+  (plain, odd) = ("NOAA 19,1799056800,1799057400", "{name},1799056800,1799057400")
+  with_tool(() => {
+    expect run_tally("{plain};{odd}", "") == control_in_name("passes", 3)
+    expect run_tally(odd, "") == control_in_name("passes", 2)
+    expect run_booking(plain, "NOAA 19,1;{name},2") == control_in_name("ranks", 3)
+  })
+}
+
+test "tabs at a name's ends are dropped" with scenarios {
+  passes = "NOAA 19,1799056800,1799057400;\tNOAA 19\t,1799057100,1799057700"
+  with_tool(() => {
+    expect rows_of(run_tally(passes, ""))[..2]
+      == ["NOAA 19 900 0 0 0 0 0 0 900 1 0", "Merged passes (SHORT is under 120 seconds)"]
+  })
+}
+
 test "a file that can't be used is named, and no table is printed" with scenarios {
   with_tool(() => {
     write_file("backward", "satellite,rise,set\na,5,4\n")
