@@ -69,6 +69,9 @@ pub fn read_passes(text: Str) -> List<Pass> fails BadLine | csv.ParseError | csv
 
   // **No satellite gets a second row under a name that looks the same.**
   claim if succeeds { are_told_apart(result) }
+  claim if succeeds {
+    every pass in result { has_no_control_space(pass.satellite) }
+  }
 
   // **No pass has a time after the year 9999,** as one in milliseconds would.
   claim if succeeds {
@@ -173,6 +176,10 @@ pub fn read_priorities(text: Str) -> Map<Text, Priority>
       appearance(name) != ""
         and every other, _ in result { appearance(other) != appearance(name) or other == name }
     }
+  }
+
+  claim if succeeds {
+    every name, _ in result { has_no_control_space(name) }
   }
 
   spec rows = rows_of(text)
@@ -432,6 +439,14 @@ spec fn are_told_apart(passes: [Pass]) -> Bool {
     appearance(pass.satellite) != "" and every other in passes {
       appearance(other.satellite) != appearance(pass.satellite) or other.satellite == pass.satellite
     }
+  }
+}
+
+// Whether the name is free of the tab and the five other characters that a cell may hold, and that
+// show as a space in one program and as a mark or nothing in another.
+spec fn has_no_control_space(name: Str) -> Bool {
+  every char in name.chars.remaining() {
+    char is not '\t' | '\u{b}' | '\u{c}' | '\u{85}' | '\u{2028}' | '\u{2029}'
   }
 }
 

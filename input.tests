@@ -545,6 +545,29 @@ test "no character gives two satellites the same printed name" {
   }
 }
 
+fn chars_where(is_wanted: fn(Char) -> Bool) -> List<Char> {
+  List.filled_by(0x11_0000, code => Char.of(u32(code))).filter_map(char => char).filter(is_wanted)
+}
+
+test "no kind of white space in place of a name's space makes a second satellite" {
+  for space in chars_where(char => char.is_space() and char is not ' ' | '\n' | '\r') {
+    name = "NOAA{space}19"
+    expect refusal_of_passes("satellite,rise,set\nNOAA 19,0,1\n{name},0,1\n")?.starts_with("line 3")
+      == true
+    expect refusal_of_priorities("satellite,priority\nNOAA 19,1\n{name},2\n")?.starts_with("line 3")
+      == true
+
+    // Alone, it's refused just if the tables couldn't print it.
+    is_printed = unicode.format_table([[name]], []).contains(name)
+    expect (refusal_of_passes("satellite,rise,set\n{name},0,1\n") is none) == is_printed
+    expect (refusal_of_priorities("satellite,priority\n{name},1\n") is none) == is_printed
+
+    expect read_passes("satellite,rise,set\n{space}NOAA 19{space},0,1\n")
+      == [pass_of("NOAA 19", 0, 1)]
+    expect read_priorities("satellite,priority\n{space}NOAA 19{space},1\n").get("NOAA 19") == 1
+  }
+}
+
 fn refusal_of_passes(passes: Str) -> Text? {
   _ = read_passes(passes) catch e { return "{e}" }
   none
