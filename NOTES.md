@@ -20,7 +20,8 @@
 8. Every line below the header that isn't empty becomes exactly one pass, outage or priority, or else
    the whole file is refused.
 9. The printed tables say what the library counted, under the right satellite and the right date.
-10. No two satellites in a file have names that differ only by invisible characters.
+10. No two satellites in a file have names that differ only by invisible characters, and no name in
+    a file holds a tab, U+000B, U+000C, U+0085, U+2028 or U+2029.
 11. No file is accepted with a time after the year 9999.
 12. The antenna never serves two satellites at once, and always has its whole turnaround between two
     different ones.

@@ -42,6 +42,9 @@ that's appended to a header with no line break would vanish into it. So **an hon
 A file is also refused if a second heading looks like that of a column that's read, case aside, as
 `end` does with a no-break space after it. Such a heading alone doesn't supply the column.
 
+White space at a name's ends is dropped. A file is refused if a name then holds a tab, U+000B, U+000C,
+U+0085, U+2028 or U+2029, even if no other name resembles it.
+
 A file needn't end with a line break, so **one that was cut short may be accepted**. Its last rows
 are then missing, and its last cell may be wrong, as when `NOAA 19` becomes `NOAA 1`.
 
@@ -193,6 +196,7 @@ Around those answers:
   - No heading is a whole number.
   - No time is after the year 9999, and no satellite has two priorities.
   - No two different names in it look the same. What counts as looking the same is only tested.
+  - No name holds a tab, U+000B, U+000C, U+0085, U+2028 or U+2029.
 - **The tables' cells.** Printing them, with the titles and the headings, is only tested. That includes
   the number in the title of the bookings.
   - Each satellite has one row, with its seconds on each day and in the week, and its counts of passes
@@ -226,8 +230,8 @@ a time is written. They can't know that a file is complete, or that its times ar
   empty and stray-quoted lines are compared with reading each line alone.
 - That a pass or an outage which has joined the header gets its file refused, in any order of columns.
 - Which names or headings look the same: those that differ only by invisible characters, by the kind or number of
-  spaces between words, or by how an accent is encoded. A tab in place of a space isn't caught. Names
-  are checked as a file is read, so `tally` itself takes any two names as two.
+  spaces between words, or by how an accent is encoded. Names are checked as a file is read, so
+  `tally` itself takes any two names as two.
 - Reading the options from the command line, and exiting with 2 for a wrong one.
 - The step from the cells to the printed text, in `render`: handing each table the satellites, the
   minimum and the unit, the headings and their dates, the order of the satellites, and the columns.

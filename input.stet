@@ -30,6 +30,7 @@ pub type Problem =
   | line_break_in_cell
   | listed_on_line(Int)
   | number_in_header
+  | control_space_in_name
 
 pub BadLine is Shown {
   fn text(self) -> Text {
@@ -45,6 +46,7 @@ pub BadLine is Shown {
       :listed_on_line(first) => "the satellite is already listed on line {first}"
       :number_in_header =>
         "a heading is a whole number, so look for a row that has joined the header"
+      :control_space_in_name => "the name holds a tab or a line or page separator, so use a space"
     }
 
     "line {@line}: {reason}"
@@ -302,10 +304,13 @@ type Names { accepted: Set<Text> = Set(), by_appearance: Map<Text, Spelling> = M
     appearance(name) != "" and @by_appearance.get(appearance(name))?.name == name
   }
 
+  claim every name in @accepted { has_no_control_space(name) }
+
 type Spelling { name: Text, first_line: Int }
 
 // Refuses a name that can't be seen, or that looks like another. Seconds that both had would be
-// counted twice, in two rows that read the same, and to merge them would be a guess.
+// counted twice, in two rows that read the same, and to merge them would be a guess. A tab or the
+// like is refused in any name, since it looks like a space in a file but not in the tables.
 fn Names.accept(edit self, name: Str, line: Int) {
   claim if succeeds { @accepted.has(name) and @accepted.has_all(old @accepted) }
 
@@ -314,6 +319,10 @@ fn Names.accept(edit self, name: Str, line: Int) {
   if seen.is_empty() { fail BadLine { line, problem: :no_satellite } }
   if @by_appearance.get(seen) is some(other) {
     fail BadLine { line, problem: :looks_like_line(other.first_line) }
+  }
+
+  if name.chars.any(char => char.is_space() and char.is_unsafe_to_print()) {
+    fail BadLine { line, problem: :control_space_in_name }
   }
 
   @by_appearance[seen] = Spelling { name, first_line: line }
