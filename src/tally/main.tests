@@ -90,6 +90,37 @@ test "a name that's only an invisible mark is blank" with scenarios {
   })
 }
 
+test "an annotation mark or a blank Braille cell makes no second satellite" with scenarios {
+  (first, second) = each(
+    ("A", "A\u{fff9}"),
+    ("A", "A\u{fffa}"),
+    ("A", "A\u{fffb}"),
+    ("A", "A\u{2800}"),
+    ("NOAA 19", "NOAA\u{2800}19"),
+  )
+
+  with_tool(() => {
+    expect run_tally("{first},1799056800,1799057400;{second},1799056800,1799057400", "")
+      == refusal("passes: line 3: the name looks like the one on line 2, but its characters differ")
+  })
+}
+
+test "a name that's only an annotation mark or a blank Braille cell is blank" with scenarios {
+  name = each("\u{fff9}", "\u{2800}")
+  with_tool(() => {
+    expect run_tally("{name},1799056800,1799057400", "")
+      == refusal("passes: line 2: the satellite has no name")
+  })
+}
+
+test "names with and without a space are two satellites" with scenarios {
+  passes = "NOAA 19,1799056800,1799057400;NOAA19,1799056800,1799057400"
+  with_tool(() => {
+    expect rows_of(run_tally(passes, ""))[..2]
+      == ["NOAA 19 600 0 0 0 0 0 0 600 1 0", "NOAA19 600 0 0 0 0 0 0 600 1 0"]
+  })
+}
+
 fn control_in_name(file: Str, line: Int) -> CommandResult {
   refusal("{file}: line {line}: the name holds a tab or a line or page separator, so use a space")
 }
