@@ -469,6 +469,8 @@ table Piece        | text: Str  | seen: Str {
   zero_width_space | "\u{200b}" | ""
   byte_order_mark  | "\u{feff}" | ""
   soft_hyphen      | "\u{ad}"   | ""
+  annotation_mark  | "\u{fffa}" | ""
+  blank_braille    | "\u{2800}" | " "
 }
 
 // A name as it's written, and as it's seen.
@@ -565,6 +567,37 @@ test "no kind of white space in place of a name's space makes a second satellite
     expect read_passes("satellite,rise,set\n{space}NOAA 19{space},0,1\n")
       == [pass_of("NOAA 19", 0, 1)]
     expect read_priorities("satellite,priority\n{space}NOAA 19{space},1\n").get("NOAA 19") == 1
+  }
+}
+
+// A format character has no shape, apart from the signs that span a number in some scripts. Those
+// that lay out hieroglyphs change how their neighbors look.
+test "no format character makes a second satellite, a name or a hidden heading" {
+  signs = unicode.property_ranges("Prepended_Concatenation_Mark") else panic("Unicode has it")
+  for mark in chars_where(char => unicode.category(char) is :format) {
+    is_sign = signs.chunks(2).any(range => range[0] <= Int(mark) <= range[1])
+    if is_sign or unicode.script(mark) is :egyptian_hieroglyphs { continue }
+
+    expect read_passes("satellite,rise,set\nA,0,1\nA{mark},0,1\n") fails BadLine {
+      line: 3,
+      problem: :looks_like_line(2),
+    }
+
+    expect read_priorities("satellite,priority\n{mark},1\n") fails BadLine {
+      line: 2,
+      problem: :no_satellite,
+    }
+
+    expect read_outages("start,end,end{mark}\n") fails csv.ParseError {
+      line: 1,
+      kind: :duplicate_column,
+    }
+  }
+}
+
+test "a Braille cell with dots can be seen" {
+  for cell in chars_where(char => char is '\u{2801}'..='\u{28ff}') {
+    expect read_passes("satellite,rise,set\nA,0,1\nA{cell},0,1\n{cell},0,1\n").size == 3
   }
 }
 
