@@ -59,7 +59,8 @@
   order of their bytes.
 - A file is refused if two of its names differ only by invisible or control characters, by the kind or
   number of spaces between words, or by how an accent is encoded. A name of only invisible or control
-  characters is blank. `tally` itself takes any names.
+  characters and spaces is blank. `tally` itself takes any names.
+- The blank Braille cell is a space only when looks are compared. It isn't dropped from a name's ends.
 - A file needs its header even if it has no rows. Columns may be in any order and any case, and others
   are ignored, even if they share a name. Two with the name of a column that's read are refused, as
   are two that would look the same as satellites' names. Case means that of the letters A to Z.

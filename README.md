@@ -43,7 +43,10 @@ A file is also refused if a second heading looks like that of a column that's re
 `end` does with a no-break space after it. Such a heading alone doesn't supply the column.
 
 White space at a name's ends is dropped. A file is refused if a name then holds a tab, U+000B, U+000C,
-U+0085, U+2028 or U+2029, even if no other name resembles it.
+U+0085, U+2028 or U+2029, even if no other name resembles it. It's also refused if a name is blank, or
+if two names differ only by invisible characters or by the kind or number of spaces between words.
+U+FFF9 to U+FFFB count as invisible, and the blank Braille cell, U+2800, as a space. **Fonts may hide
+other characters too**, and names that differ by one of those are two satellites.
 
 A file needn't end with a line break, so **one that was cut short may be accepted**. Its last rows
 are then missing, and its last cell may be wrong, as when `NOAA 19` becomes `NOAA 1`.

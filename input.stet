@@ -14,6 +14,9 @@ import ./spans { Span }
 
 const line_ends = ascii_set("\r\n")
 
+// A Braille cell with no dots looks like a space, though Unicode calls it a symbol.
+const blank_braille: Char = '\u{2800}'
+
 // The last second of the year 9999. Any time since 1978-01-12 is larger if it's in milliseconds.
 const last_time = 253_402_300_799
 
@@ -340,12 +343,16 @@ fn Names.first_line(self, name: Str) -> Int {
 fn appearance(name: Str) -> Text {
   var visible = ""
   for char in name.chars {
-    if not (unicode.is_default_ignorable(char) or char.is_unsafe_to_print() or char == '\u{fffd}') {
-      visible.push_char(char)
-    }
+    if is_invisible(char) or char.is_unsafe_to_print() or char == '\u{fffd}' { continue }
+    visible.push_char(if char == blank_braille { ' ' } else { char })
   }
 
   unicode.words(unicode.nfc(visible)).join(" ")
+}
+
+// Unicode's list leaves out the three marks for annotations, though they have no width either.
+fn is_invisible(char: Char) -> Bool {
+  unicode.is_default_ignorable(char) or char is '\u{fff9}'..='\u{fffb}'
 }
 
 table BadNumber | message: error.Sentence {
