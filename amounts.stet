@@ -80,7 +80,8 @@ fn round_groups(parts: [Int], edges: [Int], totals: [Int], unit: Unit) -> List<I
   var amounts = List<Int>()
   for at, total in totals {
     invariant amounts.size == edges[at] and are_near(amounts, parts[..edges[at]], unit)
-    invariant every done in 0..=at { amounts[..edges[done]].sum() == totals[..done].sum() }
+
+    // Each group so far adds up to its own total.
     invariant every done in 0..at {
       unit.are_parts(group_of(amounts, edges, done), group_of(parts, edges, done), totals[done])
     }

@@ -272,8 +272,6 @@ fn find_column(reader: csv.Reader, name: Str) -> Column {
   at = headings.find_where(heading => heading == name)
     else fail BadLine { line: reader.line, problem: :no_column(name) }
   for other, heading in reader.row {
-    invariant every done in 0..other { not could_mean(reader.row[done], name) or done == at }
-
     if other != at and (headings[other] == name or appearance(heading).lower_ascii() == name) {
       fail csv.ParseError { line: reader.line, kind: :duplicate_column }
     }

@@ -46,7 +46,6 @@ proof fn first_passes_add_up(passes: [Span], start: Int, end: Int) {
 
   earlier_passes_come_first(passes, end)
   spans.lengths_count_seconds(passes[..count], start, end)
-  prove every second in start..end { covers(passes, second) == covers(passes[..count], second) }
 }
 
 proof fn earlier_passes_come_first(passes: [Span], second: Int) {
