@@ -37,7 +37,8 @@ honest note of several lines is refused too. Quoted cells on one line are fine.
 
 A file is refused if any heading is a whole number, written in any way that a time may be, since a row
 that's appended to a header with no line break would vanish into it. So **an honest heading such as
-`2027` is refused too**. One such as `note 2` is fine.
+`2027` is refused too**. One such as `note 2` is fine. A row that lacks a time, such as
+`1799056900,,repair`, may leave no such heading, and can still vanish in that way.
 
 A file is also refused if a second heading looks like that of a column that's read, case aside, as
 `end` does with a no-break space after it. Such a heading alone doesn't supply the column.
@@ -232,9 +233,9 @@ a time is written. They can't know that a file is complete, or that its times ar
 - That the rows which the proofs speak of are the file's lines, less the empty ones. Files of good,
   empty and stray-quoted lines are compared with reading each line alone.
 - That a pass or an outage which has joined the header gets its file refused, in any order of columns.
-- Which names or headings look the same: those that differ only by invisible characters, by the kind or number of
-  spaces between words, or by how an accent is encoded. Names are checked as a file is read, so
-  `tally` itself takes any two names as two.
+- Which names or headings look the same: those that differ only by invisible characters, by the kind
+  or number of spaces between words, or by how an accent is encoded. Names are checked as a file is
+  read, so `tally` itself takes any two names as two.
 - Reading the options from the command line, and exiting with 2 for a wrong one.
 - The step from the cells to the printed text, in `render`: handing each table the satellites, the
   minimum and the unit, the headings and their dates, the order of the satellites, and the columns.
