@@ -291,10 +291,9 @@ test "a heading that's only like end doesn't supply it, and a longer one is igno
   })
 }
 
-fn number_in_header(file: Str) -> CommandResult {
-  refusal(
-    "{file}: line 1: a heading is a whole number, so look for a row that has joined the header"
-  )
+fn number_in_header(file: Str, line: Int = 1) -> CommandResult {
+  advice = "look for a row that has joined the header"
+  refusal("{file}: line {line}: a heading is a whole number, so {advice}")
 }
 
 // Returns the row of totals that `run_with_outages` prints.
@@ -610,6 +609,13 @@ test "the first satellite that has no priority is named" with scenarios {
   })
 }
 
+test "a name that only looks the same lists nobody" with scenarios {
+  with_tool(() => {
+    expect run_booking("NOAA 19,1799056800,1799057400", "NOAA\u{a0}19,1")
+      == refusal("ranks: the satellite NOAA 19 has no priority")
+  })
+}
+
 test "a bad priority or a second listing is refused, with the file and the line" with scenarios {
   (row, message) = each(
     ("ISS,0", "priority: must be 1 or more, on line 3"),
@@ -812,6 +818,14 @@ test "--minutes is refused a second time, or with a value" with scenarios {
   })
 }
 
+test "--minutes is refused a third time, or when the two stand apart" with scenarios {
+  options = each("{this_week} --minutes --minutes --minutes", "--minutes {this_week} --minutes")
+  with_tool(() => {
+    write_file("passes", "satellite,rise,set\n{usual_pass}")
+    expect run_command("passes {options}") == refusal("--minutes was given twice (see --help)")
+  })
+}
+
 test "a file called --minutes isn't a second use of the option" with scenarios {
   with_tool(() => {
     write_file("--minutes", monday_pass)
@@ -882,5 +896,106 @@ test "short passes around the midnights match the model, with and without --book
   with_tool(() => {
     expect_model_tables(monday, passes, [], 20)
     expect_model_bookings(passes, [], 20, terms_of(ranks, 10))
+  })
+}
+
+// ## Which fault is reported
+
+const usual_pass: Str = "A,1799056800,1799057400"
+
+test "a row with two faults is refused for its number, then its name, then its order"
+    with scenarios {
+  (passes, message) = each(
+    (",noon,5", "rise: must be a whole number, on line 2"),
+    (",9,5", "line 2: the satellite has no name"),
+    (
+      "NOAA19,1,2;NOAA\t19,1,2",
+      "line 3: the name looks like the one on line 2, but its characters differ",
+    ),
+  )
+
+  with_tool(() => { expect run_tally(passes, "") == refusal("passes: {message}") })
+}
+
+test "a bad priority is reported before its satellite's second listing" with scenarios {
+  with_tool(() => {
+    expect run_booking(usual_pass, "A,1;A,0")
+      == refusal("ranks: priority: must be 1 or more, on line 3")
+  })
+}
+
+test "a header's columns are checked one by one, and its numbers last" with scenarios {
+  (header, message) = each(
+    ("start,end,end,2027", "two columns have the same name, on line 1"),
+    ("start,start", "two columns have the same name, on line 1"),
+    ("end,end", "line 1: the header has no column called start"),
+  )
+
+  with_tool(() => {
+    expect run_with_outages("{header}\n") == refusal("down: {message}")
+  })
+}
+
+test "a header below empty lines is refused by its own line" with scenarios {
+  with_tool(() => {
+    write_file("passes", "\n\nsatellite,rise,set,2027\n")
+    expect run_command("passes {this_week}") == number_in_header("passes", 3)
+  })
+}
+
+test "passes are checked first, then outages, then priorities, and then who has none"
+    with scenarios {
+  (passes, outages, priorities, message) = each(
+    ("A,9,5", "9,5", "B,0", "passes: line 2: the pass sets before it rises"),
+    (usual_pass, "9,5", "B,0", "outages: line 2: the outage ends before it starts"),
+    (usual_pass, "5,9", "B,0", "ranks: priority: must be 1 or more, on line 2"),
+    (usual_pass, "5,9", "B,1", "ranks: the satellite A has no priority"),
+  )
+
+  with_tool(() => {
+    expect run_booking(passes, priorities, outages: outages) == refusal(message)
+  })
+}
+
+// ## The limits that README.md gives
+
+test "a booking can show a minute more than its pass" with scenarios {
+  passes = "A,1799056800,1799056945;A,1799057000,1799057028;A,1799060000,1799060140"
+  with_tool(() => {
+    expect rows_of(run_tally(passes)) == [
+      "A 5 0 0 0 0 0 0 5 3 1",
+      "Merged passes (SHORT is under 120 seconds)",
+      "A 2027-01-04T10:00:00Z 2027-01-04T10:02:25Z 2",
+      "A 2027-01-04T10:03:20Z 2027-01-04T10:03:48Z 1 SHORT",
+      "A 2027-01-04T10:53:20Z 2027-01-04T10:55:40Z 2",
+    ]
+
+    expect rows_of(run_booking(passes, "A,1", "{usual_limits} --minutes")) == [
+      "A 5 0 0 0 0 0 0 5 0 0 5",
+      "Bookings (5 minutes in all)",
+      "A 2027-01-04T10:00:00Z 2027-01-04T10:02:25Z 3",
+      "A 2027-01-04T10:53:20Z 2027-01-04T10:55:40Z 2",
+    ]
+  })
+}
+
+test "a finished day's minutes can change by one when a later pass is logged" with scenarios {
+  (first, later) = ("A,1799056800,1799056945", "A,1799143200,1799143340")
+  with_tool(() => {
+    expect amounts_in(run_tally(first)) == ("A 2 0 0 0 0 0 0 2 1 0", ["2"])
+    expect amounts_in(run_tally("{first};{later}")) == ("A 3 2 0 0 0 0 0 5 2 0", ["3", "2"])
+  })
+}
+
+test "a row that has joined the header goes unnoticed only if it leaves no number" with scenarios {
+  with_tool(() => {
+    write_file("passes", "satellite,rise,set\n{usual_pass}")
+    write_file("down", "start,end,note1799056900,,repair")
+    expect rows_of(run_command("passes {this_week} --outages down"))[0]
+      == "A 600 0 0 0 0 0 0 600 1 0"
+
+    write_file("ranks", "satellite,priority,noteA,1,x")
+    expect run_command("passes {this_week} --book ranks --turnaround 60")
+      == number_in_header("ranks")
   })
 }
