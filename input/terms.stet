@@ -1,0 +1,143 @@
+// What a file says, for the claims. None of this runs, and it's kept apart from the code that it
+// judges, so that one slip can't change both.
+part of input
+
+// Whether there's one pass for each row below the header, in order, and it's what that row says.
+pub spec fn lists_passes(text: Str, passes: [Pass]) -> Bool {
+  rows = rows_of(text)
+  rows.size == passes.size + 1 and every at, pass in passes { is_pass(rows[0], rows[at + 1], pass) }
+}
+
+// Whether there's one outage for each row below the header, in order, and it's what that row says.
+pub spec fn lists_outages(text: Str, outages: [Span]) -> Bool {
+  rows = rows_of(text)
+  rows.size == outages.size + 1
+    and every at, outage in outages { is_outage(rows[0], rows[at + 1], outage) }
+}
+
+// Whether there's one entry for each row below the header, in order, and it's what that row says.
+pub spec fn lists_priorities(text: Str, priorities: Map<Text, Priority>) -> Bool {
+  rows = rows_of(text)
+  rows.size == priorities.size + 1 and every at, entry in priorities.entry_list() {
+    is_priority(rows[0], rows[at + 1], entry.key, entry.value)
+  }
+}
+
+// Whether each name can be seen, and names that look the same are the same.
+spec fn are_told_apart(passes: [Pass]) -> Bool {
+  every pass in passes {
+    appearance(pass.satellite) != "" and every other in passes {
+      appearance(other.satellite) != appearance(pass.satellite) or other.satellite == pass.satellite
+    }
+  }
+}
+
+// Whether the name is free of the tab and the five other characters that a cell may hold, and that
+// show as a space in one program and as a mark or nothing in another.
+spec fn has_no_control_space(name: Str) -> Bool {
+  every char in name.chars.remaining() {
+    char is not '\t' | '\u{b}' | '\u{c}' | '\u{85}' | '\u{2028}' | '\u{2029}'
+  }
+}
+
+// Whether no cell holds a line break, in any column, in the header or below it.
+spec fn has_one_line_rows(text: Str) -> Bool {
+  every row in rows_of(text) { is_one_line(row) }
+}
+
+spec fn is_one_line(row: [List<u8>]) -> Bool {
+  every cell in row { has_no_break(cell) }
+}
+
+spec fn has_no_break(cell: [u8]) -> Bool {
+  every byte in cell { byte != '\n' and byte != '\r' }
+}
+
+// Whether the file has a header, in which no heading is a whole number.
+spec fn has_no_number_heading(text: Str) -> Bool {
+  header = rows_of(text).first() else return false
+  every heading in header { not spells_a_number(heading.trim()) }
+}
+
+// Whether the file has a header, in which no two columns could be taken for the one called `name`.
+spec fn never_repeats(text: Str, name: Str) -> Bool {
+  header = rows_of(text).first() else return false
+  every j in 0..header.size {
+    every i in 0..j {
+      not (could_mean(header[i], name) and could_mean(header[j], name))
+    }
+  }
+}
+
+// Whether neither of the span's times is later than the last second of the year 9999.
+spec fn ends_by_9999(span: Span) -> Bool { max(span.start, span.end) <= 253_402_300_799 }
+
+// A file's rows, by the csv library's definition of the format. The header is the first.
+spec fn rows_of(text: Str) -> List<List<List<u8>>> {
+  csv.table_of(csv.without_bom(text, true), ',')
+}
+
+spec fn is_pass(header: [List<u8>], row: [List<u8>], pass: Pass) -> Bool {
+  has_satellite(header, row, pass.satellite)
+    and has_number(header, row, "rise", pass.span.start)
+    and has_number(header, row, "set", pass.span.end)
+}
+
+spec fn is_outage(header: [List<u8>], row: [List<u8>], outage: Span) -> Bool {
+  has_number(header, row, "start", outage.start) and has_number(header, row, "end", outage.end)
+}
+
+spec fn is_priority(header: [List<u8>], row: [List<u8>], satellite: Str, priority: Int) -> Bool {
+  has_satellite(header, row, satellite) and has_number(header, row, "priority", priority)
+}
+
+spec fn has_satellite(header: [List<u8>], row: [List<u8>], satellite: Str) -> Bool {
+  any at in 0..min(header.size, row.size) {
+    is_called(header[at], "satellite")
+      and any name: Text { name.bytes == row[at] and unicode.trim(name) == satellite }
+  }
+}
+
+spec fn has_number(header: [List<u8>], row: [List<u8>], column: Str, number: Int) -> Bool {
+  any at in 0..min(header.size, row.size) {
+    is_called(header[at], column) and spells(row[at].trim(), number)
+  }
+}
+
+// Whether the heading is `name`, apart from its case and the space around it.
+spec fn is_called(heading: [u8], name: Str) -> Bool {
+  heading.trim().map(byte => byte.lower_ascii()) == name.bytes
+}
+
+// Whether the heading is called `name`, or looks as if it were.
+spec fn could_mean(heading: [u8], name: Str) -> Bool {
+  is_called(heading, name) or any text: Text {
+    text.bytes == heading and appearance(text).lower_ascii() == name
+  }
+}
+
+// Whether the text is this number in decimal, with or without a point and zeros after it.
+spec fn spells(text: [u8], number: Int) -> Bool {
+  parsed_int(text) == number or any point in 0..text.size {
+    parsed_int(text[..point]) == number
+      and text[point] == '.'
+      and every digit in text[point + 1..] { digit == '0' }
+  }
+}
+
+// Whether the text is a whole number of any size, with or without a point and some zeros after it.
+spec fn spells_a_number(text: [u8]) -> Bool {
+  parsed_int(text) is not none or any point in 0..text.size - 1 {
+    parsed_int(text[..point]) is not none
+      and text[point] == '.'
+      and every digit in text[point + 1..] { digit == '0' }
+  }
+}
+
+// Whether the reader has read the header of `rows`, and `count` rows below it.
+spec fn is_after(reader: csv.Reader, rows: [List<List<u8>>], count: Int) -> Bool {
+  not reader.is_exact()
+    and reader.separator_byte() == ','
+    and 0 <= count < rows.size
+    and csv.table_of(reader.remaining(), ',') == rows[count + 1..]
+}
