@@ -52,17 +52,7 @@ pub BadLine is Shown {
 pub fn read_passes(text: Str) -> List<Pass> fails BadLine | csv.ParseError | csv.RecordError {
   // **No pass is lost, made up, moved or given to another satellite.**
   claim if succeeds { lists_passes(text, result) }
-
-  // **No line is hidden in another row's cell.**
-  claim if succeeds { has_one_line_rows(text) }
-
-  // **No row's numbers are taken for headings.**
-  claim if succeeds { has_no_number_heading(text) }
-
-  // **No column is picked from two that could be meant.**
-  claim if succeeds {
-    never_repeats(text, "satellite") and never_repeats(text, "rise") and never_repeats(text, "set")
-  }
+  claim if succeeds { is_unambiguous(text, ["satellite", "rise", "set"]) }
 
   // **No satellite gets a second row under a name that looks the same.**
   claim if succeeds { are_told_apart(result) }
@@ -76,25 +66,20 @@ pub fn read_passes(text: Str) -> List<Pass> fails BadLine | csv.ParseError | csv
   }
 
   spec rows = rows_of(text)
-  var passes = List<Pass>(), names = Names {}, reader = open(text)
-  width = reader.row.size
-  satellite_column = find_column(reader, "satellite")
-  rise_column = find_column(reader, "rise")
-  set_column = find_column(reader, "set")
-  check_header(reader)
-  while next_row(edit reader) {
-    invariant is_after(reader, rows, passes.size)
-    invariant every at in 0..passes.size + 1 { is_one_line(rows[at]) }
+  var passes = List<Pass>(), names = Names {}
+  var sheet = Sheet.open(text, ["satellite", "rise", "set"])
+  [satellite_column, rise_column, set_column] = copy sheet.columns
+  while sheet.next_row() {
+    invariant sheet.has_read(rows, passes.size)
     invariant every at, pass in passes { is_pass(rows[0], rows[at + 1], pass) }
     invariant every pass in passes { names.accepted.has(pass.satellite) }
 
-    check_row(reader, width)
-    rise = read_time(reader, rise_column)
-    set = read_time(reader, set_column)
-    satellite = unicode.trim(reader.row[satellite_column.at])
-    names.accept(satellite, reader.line)
+    rise = sheet.time_in(rise_column)
+    set = sheet.time_in(set_column)
+    satellite = sheet.name_in(satellite_column)
+    names.accept(satellite, sheet.line())
     if set < rise {
-      fail BadLine { line: reader.line, problem: :sets_before_rise }
+      fail BadLine { line: sheet.line(), problem: :sets_before_rise }
     }
 
     prove has_satellite(rows[0], rows[passes.size + 1], satellite)
@@ -108,15 +93,7 @@ pub fn read_passes(text: Str) -> List<Pass> fails BadLine | csv.ParseError | csv
 pub fn read_outages(text: Str) -> List<Span> fails BadLine | csv.ParseError | csv.RecordError {
   // **No outage is lost, made up or moved.**
   claim if succeeds { lists_outages(text, result) }
-
-  // **No line is hidden in another row's cell.**
-  claim if succeeds { has_one_line_rows(text) }
-
-  // **No row's numbers are taken for headings.**
-  claim if succeeds { has_no_number_heading(text) }
-
-  // **No column is picked from two that could be meant.**
-  claim if succeeds { never_repeats(text, "start") and never_repeats(text, "end") }
+  claim if succeeds { is_unambiguous(text, ["start", "end"]) }
 
   // **No outage has a time after the year 9999,** as one in milliseconds would.
   claim if succeeds {
@@ -124,23 +101,19 @@ pub fn read_outages(text: Str) -> List<Span> fails BadLine | csv.ParseError | cs
   }
 
   spec rows = rows_of(text)
-  var outages = List<Span>(), reader = open(text)
-  width = reader.row.size
-  start_column = find_column(reader, "start")
-  end_column = find_column(reader, "end")
-  check_header(reader)
-  while next_row(edit reader) {
-    invariant is_after(reader, rows, outages.size)
-    invariant every at in 0..outages.size + 1 { is_one_line(rows[at]) }
+  var outages = List<Span>()
+  var sheet = Sheet.open(text, ["start", "end"])
+  [start_column, end_column] = copy sheet.columns
+  while sheet.next_row() {
+    invariant sheet.has_read(rows, outages.size)
 
     // The outages so far are the rows so far.
     invariant every at, outage in outages { is_outage(rows[0], rows[at + 1], outage) }
 
-    check_row(reader, width)
-    start = read_time(reader, start_column)
-    end = read_time(reader, end_column)
+    start = sheet.time_in(start_column)
+    end = sheet.time_in(end_column)
     if end < start {
-      fail BadLine { line: reader.line, problem: :ends_before_start }
+      fail BadLine { line: sheet.line(), problem: :ends_before_start }
     }
 
     prove is_outage(rows[0], rows[outages.size + 1], Span { start, end })
@@ -155,17 +128,7 @@ pub fn read_priorities(text: Str) -> Map<Text, Priority>
     fails BadLine | csv.ParseError | csv.RecordError {
   // **No priority is lost, made up, changed or given to another satellite.**
   claim if succeeds { lists_priorities(text, result) }
-
-  // **No line is hidden in another row's cell.**
-  claim if succeeds { has_one_line_rows(text) }
-
-  // **No row's numbers are taken for headings.**
-  claim if succeeds { has_no_number_heading(text) }
-
-  // **No column is picked from two that could be meant.**
-  claim if succeeds {
-    never_repeats(text, "satellite") and never_repeats(text, "priority")
-  }
+  claim if succeeds { is_unambiguous(text, ["satellite", "priority"]) }
 
   // **No satellite gets a second priority under a name that looks the same.**
   claim if succeeds {
@@ -180,28 +143,24 @@ pub fn read_priorities(text: Str) -> Map<Text, Priority>
   }
 
   spec rows = rows_of(text)
-  var priorities = Map<Text, Priority>(), names = Names {}, reader = open(text)
-  width = reader.row.size
-  satellite_column = find_column(reader, "satellite")
-  priority_column = find_column(reader, "priority")
-  check_header(reader)
-  while next_row(edit reader) {
-    invariant is_after(reader, rows, priorities.size)
-    invariant every at in 0..priorities.size + 1 { is_one_line(rows[at]) }
+  var priorities = Map<Text, Priority>(), names = Names {}
+  var sheet = Sheet.open(text, ["satellite", "priority"])
+  [satellite_column, priority_column] = copy sheet.columns
+  while sheet.next_row() {
+    invariant sheet.has_read(rows, priorities.size)
     invariant every at, entry in priorities.entry_list() {
       is_priority(rows[0], rows[at + 1], entry.key, entry.value)
     }
 
     invariant every name, _ in priorities { names.accepted.has(name) }
 
-    check_row(reader, width)
-    priority = read_priority(reader, priority_column)
-    satellite = unicode.trim(reader.row[satellite_column.at])
+    priority = sheet.priority_in(priority_column)
+    satellite = sheet.name_in(satellite_column)
     if priorities.has(satellite) {
-      fail BadLine { line: reader.line, problem: :listed_on_line(names.first_line(satellite)) }
+      fail BadLine { line: sheet.line(), problem: :listed_on_line(names.first_line(satellite)) }
     }
 
-    names.accept(satellite, reader.line)
+    names.accept(satellite, sheet.line())
     prove is_priority(rows[0], rows[priorities.size + 1], satellite, priority)
     priorities[satellite] = priority
   }

@@ -12,27 +12,6 @@ table BadNumber | message: error.Sentence {
   below_one     | "must be 1 or more"
 }
 
-// `Reader.decode` would do this too, but a proof can't tell which number it returns.
-fn read_time(reader: csv.Reader, column: Column) -> Int {
-  require column.at < reader.row.size
-  claim if succeeds {
-    spells(reader.row[column.at].trim(), result) and result <= last_time
-  }
-
-  parse_time(reader.row[column.at]) catch e {
-    fail csv.RecordError { column: column.name, line: reader.line, message: e.message }
-  }
-}
-
-fn read_priority(reader: csv.Reader, column: Column) -> Priority {
-  require column.at < reader.row.size
-  claim if succeeds { spells(reader.row[column.at].trim(), result) }
-
-  parse_priority(reader.row[column.at]) catch e {
-    fail csv.RecordError { column: column.name, line: reader.line, message: e.message }
-  }
-}
-
 fn parse_time(text: Str) -> Int {
   claim if succeeds { spells(text.trim(), result) and result <= last_time }
 

@@ -1,30 +1,89 @@
 // The header and the rows of a CSV file, under the rules that all three files share.
 part of input
 
+import arrays
+
 const line_ends = ascii_set("\r\n")
+
+// A file whose header has been accepted, and that's read a row at a time. A check that every file
+// needs belongs in `open` or `next_row`, and its claim in `is_unambiguous`.
+type Sheet<n> { reader: csv.Reader, width: Size, columns: [Column; n] }
 
 type Column { name: Text, at: Size }
 
-// Returns a reader whose row is the header, which has no cells if the file is empty.
-// `csv.named_reader` would refuse any heading that's repeated, even over columns that aren't read.
-fn open(text: Str) -> csv.Reader {
+// Reads the header, and finds the columns with these names, in this order.
+fn Sheet.open(text: Str, names: [Str; n]) -> Sheet<n> {
+  proved require n > 0
   spec rows = rows_of(text)
-  claim if succeeds and result.row.size > 0 {
-    is_after(result, rows, 0)
-      and is_one_line(rows[0])
-      and result.row.size == rows[0].size
-      and every at, heading in result.row { heading.bytes == rows[0][at] }
+  claim if succeeds {
+    result.has_read(rows, 0) and has_plain_header(rows[0], names)
   }
 
+  claim if succeeds {
+    every at, column in result.columns {
+      column.at < result.width and is_called(rows[0][column.at], names[at])
+    }
+  }
+
+  // `csv.named_reader` would refuse any heading that's repeated, even over columns that aren't
+  // read. An empty file leaves a header with no cells.
   var reader = csv.reader(text, ',')
-  _ = next_row(edit reader)
-  reader
+  _ = read_one_line(edit reader)
+  columns = arrays.map(names, name => find_column(reader, name))
+  check_no_number_heading(reader)
+  Sheet { width: reader.row.size, reader, columns }
+}
+
+// Moves to the next row, which has to have a cell for each heading, or returns false if none is
+// left.
+fn Sheet.next_row(edit self) -> Bool {
+  claim @width == old @width
+  claim if succeeds and result {
+    @reader.row.size == @width and every cell in @reader.row { has_no_break(cell.bytes) }
+  }
+
+  has_row = read_one_line(edit @reader)
+  if has_row and @reader.row.size != @width {
+    fail csv.ParseError { line: @line(), kind: :wrong_cell_count }
+  }
+
+  has_row
+}
+
+// The number of the line that the row is on.
+fn Sheet.line(self) -> Int { @reader.line }
+
+fn Sheet.name_in(self, column: Column) -> Str {
+  require column.at < @reader.row.size
+
+  unicode.trim(@reader.row[column.at])
+}
+
+// `Reader.decode` would do this too, but a proof can't tell which number it returns.
+fn Sheet.time_in(self, column: Column) -> Int {
+  require column.at < @reader.row.size
+  claim if succeeds {
+    spells(@reader.row[column.at].trim(), result) and result <= last_time
+  }
+
+  parse_time(@reader.row[column.at]) catch e {
+    fail csv.RecordError { column: column.name, line: @line(), message: e.message }
+  }
+}
+
+fn Sheet.priority_in(self, column: Column) -> Priority {
+  require column.at < @reader.row.size
+  claim if succeeds { spells(@reader.row[column.at].trim(), result) }
+
+  parse_priority(@reader.row[column.at]) catch e {
+    fail csv.RecordError { column: column.name, line: @line(), message: e.message }
+  }
 }
 
 // Reads a row, which has to be on one line, or returns false if none is left. Two stray quotes,
 // such as ditto marks, make one valid cell of the lines between them, and those lines would be
 // lost. Nothing tells that cell from an honest note, so both are refused.
-fn next_row(edit reader: csv.Reader) -> Bool {
+fn read_one_line(edit reader: csv.Reader) -> Bool {
   claim if succeeds and result {
     every cell in reader.row { has_no_break(cell.bytes) }
   }
@@ -71,18 +130,10 @@ fn find_column(reader: csv.Reader, name: Str) -> Column {
 // Refuses a header, which has to be the reader's row, if a heading is a whole number. A row that's
 // appended to a header with no line break becomes more headings, and would be lost. Nothing tells
 // its times from an honest heading such as 2027, so both are refused.
-fn check_header(reader: csv.Reader) {
+fn check_no_number_heading(reader: csv.Reader) {
   claim succeeds == every heading in reader.row { not spells_a_number(heading.bytes.trim()) }
 
   if reader.row.any(heading => is_whole_number(heading)) {
     fail BadLine { line: reader.line, problem: :number_in_header }
-  }
-}
-
-fn check_row(reader: csv.Reader, width: Int) {
-  claim if succeeds { reader.row.size == width }
-
-  if reader.row.size != width {
-    fail csv.ParseError { line: reader.line, kind: :wrong_cell_count }
   }
 }

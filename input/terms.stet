@@ -40,9 +40,12 @@ spec fn has_no_control_space(name: Str) -> Bool {
   }
 }
 
-// Whether no cell holds a line break, in any column, in the header or below it.
-spec fn has_one_line_rows(text: Str) -> Bool {
-  every row in rows_of(text) { is_one_line(row) }
+// Whether the file can be read in only one way. **No line is hidden in another row's cell, no row's
+// numbers are taken for headings, and none of these columns is picked from two that could be
+// meant.**
+spec fn is_unambiguous(text: Str, columns: [Str]) -> Bool {
+  rows = rows_of(text)
+  rows.size > 0 and has_plain_header(rows[0], columns) and every row in rows { is_one_line(row) }
 }
 
 spec fn is_one_line(row: [List<u8>]) -> Bool {
@@ -53,15 +56,14 @@ spec fn has_no_break(cell: [u8]) -> Bool {
   every byte in cell { byte != '\n' and byte != '\r' }
 }
 
-// Whether the file has a header, in which no heading is a whole number.
-spec fn has_no_number_heading(text: Str) -> Bool {
-  header = rows_of(text).first() else return false
-  every heading in header { not spells_a_number(heading.trim()) }
+// Whether no heading is a whole number, and none of these columns is repeated.
+spec fn has_plain_header(header: [List<u8>], columns: [Str]) -> Bool {
+  (every heading in header { not spells_a_number(heading.trim()) })
+    and every name in columns { never_repeats(header, name) }
 }
 
-// Whether the file has a header, in which no two columns could be taken for the one called `name`.
-spec fn never_repeats(text: Str, name: Str) -> Bool {
-  header = rows_of(text).first() else return false
+// Whether no two columns could be taken for the one called `name`.
+spec fn never_repeats(header: [List<u8>], name: Str) -> Bool {
   every j in 0..header.size {
     every i in 0..j {
       not (could_mean(header[i], name) and could_mean(header[j], name))
@@ -134,10 +136,12 @@ spec fn spells_a_number(text: [u8]) -> Bool {
   }
 }
 
-// Whether the reader has read the header of `rows`, and `count` rows below it.
-spec fn is_after(reader: csv.Reader, rows: [List<List<u8>>], count: Int) -> Bool {
-  not reader.is_exact()
-    and reader.separator_byte() == ','
+// Whether the sheet has read the header of `rows` and `count` rows below it, each on one line.
+spec fn Sheet.has_read(self, rows: [List<List<u8>>], count: Int) -> Bool {
+  not @reader.is_exact()
+    and @reader.separator_byte() == ','
     and 0 <= count < rows.size
-    and csv.table_of(reader.remaining(), ',') == rows[count + 1..]
+    and @width == rows[0].size
+    and csv.table_of(@reader.remaining(), ',') == rows[count + 1..]
+    and every at in 0..count + 1 { is_one_line(rows[at]) }
 }
