@@ -55,10 +55,7 @@ pub fn read_passes(text: Str) -> List<Pass> fails BadLine | csv.ParseError | csv
   claim if succeeds { is_unambiguous(text, ["satellite", "rise", "set"]) }
 
   // **No satellite gets a second row under a name that looks the same.**
-  claim if succeeds { are_told_apart(result) }
-  claim if succeeds {
-    every pass in result { has_no_control_space(pass.satellite) }
-  }
+  claim if succeeds { are_told_apart(result.map(pass => pass.satellite)) }
 
   // **No pass has a time after the year 9999,** as one in milliseconds would.
   claim if succeeds {
@@ -131,16 +128,7 @@ pub fn read_priorities(text: Str) -> Map<Text, Priority>
   claim if succeeds { is_unambiguous(text, ["satellite", "priority"]) }
 
   // **No satellite gets a second priority under a name that looks the same.**
-  claim if succeeds {
-    every name, _ in result {
-      appearance(name) != ""
-        and every other, _ in result { appearance(other) != appearance(name) or other == name }
-    }
-  }
-
-  claim if succeeds {
-    every name, _ in result { has_no_control_space(name) }
-  }
+  claim if succeeds { are_told_apart(result.keys()) }
 
   spec rows = rows_of(text)
   var priorities = Map<Text, Priority>(), names = Names {}

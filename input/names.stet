@@ -27,9 +27,7 @@ fn Names.accept(edit self, name: Str, line: Int) {
     fail BadLine { line, problem: :looks_like_line(other.first_line) }
   }
 
-  if name.chars.any(char => char.is_space() and char.is_unsafe_to_print()) {
-    fail BadLine { line, problem: :control_space_in_name }
-  }
+  if name.chars.any(is_control_space) { fail BadLine { line, problem: :control_space_in_name } }
 
   @by_appearance[seen] = Spelling { name, first_line: line }
   @accepted.add(name)
@@ -40,6 +38,12 @@ fn Names.first_line(self, name: Str) -> Int {
 
   @by_appearance[appearance(name)].first_line
 }
+
+// Whether it's white space that the tables can't print. Unicode's white space has six control
+// characters, which are the tab, LF, U+000B, U+000C, CR and U+0085, and two separators, U+2028 and
+// U+2029. Those eight are unsafe to print, and the rest of it is spaces of various widths. No cell
+// holds LF or CR, so that leaves the six that a name is refused for.
+fn is_control_space(char: Char) -> Bool { char.is_space() and char.is_unsafe_to_print() }
 
 // What a person sees of a name. That leaves out invisible marks, the characters that the tables
 // print as U+FFFD, the kind and number of spaces between words, and how accents are encoded.

@@ -23,12 +23,13 @@ pub spec fn lists_priorities(text: Str, priorities: Map<Text, Priority>) -> Bool
   }
 }
 
-// Whether each name can be seen, and names that look the same are the same.
-spec fn are_told_apart(passes: [Pass]) -> Bool {
-  every pass in passes {
-    appearance(pass.satellite) != "" and every other in passes {
-      appearance(other.satellite) != appearance(pass.satellite) or other.satellite == pass.satellite
-    }
+// Whether each name can be seen, none holds a tab or the like, and names that look the same are the
+// same.
+spec fn are_told_apart(names: [Text]) -> Bool {
+  every name in names {
+    appearance(name) != ""
+      and has_no_control_space(name)
+      and every other in names { appearance(other) != appearance(name) or other == name }
   }
 }
 
