@@ -37,9 +37,16 @@ fn Sheet.open(text: Str, names: [Str; n]) -> Sheet<n> {
 // Moves to the next row, which has to have a cell for each heading, or returns false if none is
 // left.
 fn Sheet.next_row(edit self) -> Bool {
-  claim @width == old @width
+  proved require @is_plain_csv()
+  spec left = (old self).rows_left()
+  claim @width == old @width and @is_plain_csv()
+  claim if succeeds { result == (left.size > 0) }
   claim if succeeds and result {
-    @reader.row.size == @width and every cell in @reader.row { has_no_break(cell.bytes) }
+    @rows_left() == left[1..]
+      and is_one_line(left[0])
+      and left[0].size == @width
+      and @reader.row.size == @width
+      and every at, cell in @reader.row { cell.bytes == left[0][at] }
   }
 
   has_row = read_one_line(edit @reader)

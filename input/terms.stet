@@ -139,10 +139,16 @@ spec fn spells_a_number(text: [u8]) -> Bool {
 
 // Whether the sheet has read the header of `rows` and `count` rows below it, each on one line.
 spec fn Sheet.has_read(self, rows: [List<List<u8>>], count: Int) -> Bool {
-  not @reader.is_exact()
-    and @reader.separator_byte() == ','
+  @is_plain_csv()
     and 0 <= count < rows.size
     and @width == rows[0].size
-    and csv.table_of(@reader.remaining(), ',') == rows[count + 1..]
+    and @rows_left() == rows[count + 1..]
     and every at in 0..count + 1 { is_one_line(rows[at]) }
 }
+
+// Whether the reader parts cells at commas and skips empty lines, as `rows_of` does.
+spec fn Sheet.is_plain_csv(self) -> Bool {
+  not @reader.is_exact() and @reader.separator_byte() == ','
+}
+
+spec fn Sheet.rows_left(self) -> List<List<List<u8>>> { csv.table_of(@reader.remaining(), ',') }
