@@ -11,29 +11,31 @@ import ./tally { Coverage }
 import ./units { Unit }
 import ./weeks { Week, day_span }
 
-// What the tables show for each day of the week, and for each pass or booking.
-pub data Amounts { days: List<Int>, lengths: List<Int> }
+// What the tables show for each day of the week, for each pass or booking, and for the whole week.
+pub data Amounts { days: List<Int>, lengths: List<Int>, total: Int }
 
 pub fn Amounts.of(coverage: Coverage, unit: Unit) -> Amounts {
+  claim result.total == unit.nearest(coverage.total)
   claim are_days(result.days, coverage, unit) and are_lengths(result.lengths, coverage, unit)
   claim agree(result.days, result.lengths, coverage)
   claim unit is :seconds or are_rounded_by_group(result.days, result.lengths, coverage, unit)
 
   daily = List.filled_by(7, day => coverage.daily[coverage.week.first_day + day])
   seconds = coverage.passes.spans.map(pass => Int(pass.seconds()))
+  total = Int(unit.round(coverage.total))
   proof days_add_up(coverage, daily)
   proof seconds_agree(coverage, daily, seconds)
 
   // Seconds need no rounding, so they're spared the search for groups.
-  if unit is :seconds { return Amounts { days: daily, lengths: seconds } }
+  if unit is :seconds { return Amounts { days: daily, lengths: seconds, total } }
 
   (day_edges, pass_edges) = edges_of(coverage)
   group_seconds = group_sums(daily, day_edges)
-  groups = unit.round_parts(group_seconds, unit.round(coverage.total))
+  groups = unit.round_parts(group_seconds, total)
   proof same_sums(daily, day_edges, seconds, pass_edges)
   days = round_groups(daily, day_edges, groups, unit)
   lengths = round_groups(seconds, pass_edges, groups, unit)
-  Amounts { days, lengths }
+  Amounts { days, lengths, total }
 }
 
 // Returns how many days, and how many passes, come before each midnight that no pass crosses. So

@@ -20,7 +20,10 @@ import ./weeks { Week, day_span }
 
 const weekday_names: [Str; 7] = ["Mon", "Tue", "Wed", "Thu", "Fri", "Sat", "Sun"]
 
-type Satellite { name: Str, coverage: read Coverage }
+type Named<T> { name: Str, value: read T }
+
+// A satellite's coverage, with the amounts that both of its tables show.
+type Satellite { name: Str, coverage: read Coverage, amounts: Amounts }
 
 // Satellites are listed by name, and passes of under `minimum` seconds are flagged.
 pub fn render(
@@ -32,7 +35,7 @@ pub fn render(
   // The days are headed by `week`, and filled by each coverage's own.
   proved require every _, coverage in coverages { coverage.week == week }
 
-  satellites = by_name(coverages)
+  satellites = by_name(coverages).map(named => Satellite.of(named.name, named.value, unit))
   """
     Visible {unit.name}, {dates_of(week)} (UTC)
     {format_totals(totals_table(week, satellites, minimum, unit))}
@@ -57,10 +60,10 @@ pub fn render_schedule(week: Week, schedule: Schedule, unit: Unit = :seconds) ->
 
 // **No day can be disputed by adding up its passes,** as the two tables print them.
 pub proof fn days_agree_with_passes(name: Str, coverage: Coverage, minimum: Int, unit: Unit) {
-  spec satellite = Satellite { name, coverage }
+  spec satellite = Satellite.of(name, coverage, unit)
   claim agree(
     days_in(totals_row(satellite, minimum, unit)),
-    pass_rows(satellite, minimum, unit).map(row => number_in(row[3])),
+    pass_rows(satellite, minimum).map(row => number_in(row[3])),
     coverage,
   )
 }
@@ -91,25 +94,34 @@ fn format_spans(rows: [List<Text>]) -> Text {
   unicode.format_table(rows, [:left, :left, :left, :right])
 }
 
-fn by_name(coverages: Map<Text, Coverage>) -> List<Satellite> {
-  // **Each satellite is listed once, with its own coverage.**
-  claim result.size == coverages.size
-  claim every name, _ in coverages {
-    any satellite in result { satellite.name == name }
+// Puts the satellites in the order that the tables list them in.
+fn by_name<T>(satellites: Map<Text, T>) -> List<Named<T>> {
+  // **Each satellite is listed once, with what's its own.**
+  claim result.size == satellites.size
+  claim every name, _ in satellites {
+    any named in result { named.name == name }
   }
 
-  claim every satellite in result {
-    coverages.has(satellite.name) and identical(coverages[satellite.name], satellite.coverage)
+  claim every named in result {
+    satellites.has(named.name) and identical(satellites[named.name], named.value)
   }
 
-  var satellites = List<Satellite>()
-  for name, coverage in coverages { satellites.push(Satellite { name, coverage }) }
-  satellites.sort_by(satellite => satellite.name)
-  satellites
+  var listed = List<Named<T>>()
+  for name, value in satellites { listed.push(Named { name, value }) }
+  listed.sort_by(named => named.name)
+  listed
+}
+
+fn Satellite.of(name: Str, coverage: Coverage, unit: Unit) -> Satellite {
+  claim result.name == name and identical(result.coverage, coverage) and result.is_in(unit)
+
+  Satellite { name, coverage, amounts: Amounts.of(coverage, unit) }
 }
 
 fn totals_table(week: Week, satellites: [Satellite], minimum: Int, unit: Unit) -> List<List<Text>> {
-  proved require every satellite in satellites { satellite.coverage.week == week }
+  proved require every satellite in satellites {
+    satellite.coverage.week == week and satellite.is_in(unit)
+  }
 
   // **The numbers that an operator bills from are the seconds that count.**
   claim result.size == 1 + satellites.size and result[0] == totals_header(week)
@@ -148,54 +160,58 @@ fn days_header(week: Week, last_headings: List<Text>) -> List<Text> {
 }
 
 fn totals_row(satellite: Satellite, minimum: Int, unit: Unit) -> List<Text> {
+  proved require satellite.is_in(unit)
   claim is_totals_row(result, satellite.coverage.week, satellite, minimum, unit)
-  claim days_in(result) == Amounts.of(satellite.coverage, unit).days
+  claim days_in(result) == satellite.amounts.days
 
   coverage = satellite.coverage
-  var row = days_row(satellite.name, coverage, unit)
+  var row = days_row(satellite.name, satellite.amounts)
   row.push("{coverage.passes.spans.size}")
   row.push("{coverage.short_passes(minimum).size}")
   row
 }
 
 // Returns the cells that both kinds of totals begin with: the name, each day, and the week.
-fn days_row(name: Str, coverage: Coverage, unit: Unit) -> List<Text> {
-  claim result.size == 9 and shows_days(result, coverage.week, name, coverage.passes, unit)
-  claim days_in(result) == Amounts.of(coverage, unit).days
+fn days_row(name: Str, amounts: Amounts) -> List<Text> {
+  proved require amounts.days.size == 7
+  claim result.size == 9 and result[0] == name and shows(result[8], amounts.total)
+  claim every day, amount in amounts.days { shows(result[1 + day], amount) }
+  claim days_in(result) == amounts.days
 
-  days = Amounts.of(coverage, unit).days
   var row: List<Text> = [name]
-  for day, amount in days {
+  for day, amount in amounts.days {
     invariant row.size == 1 + day and row[0] == name
-    invariant every done in 0..day { shows(row[1 + done], days[done]) }
+    invariant every done in 0..day { shows(row[1 + done], amounts.days[done]) }
 
     row.push("{amount}")
   }
 
-  row.push("{unit.round(coverage.total)}")
-  prove days_in(row) == days
+  row.push("{amounts.total}")
+  prove days_in(row) == amounts.days
   row
 }
 
 fn passes_table(satellites: [Satellite], minimum: Int, unit: Unit) -> List<List<Text>> {
+  proved require every satellite in satellites { satellite.is_in(unit) }
+
   // **Each merged pass has one row, under its own satellite's name.**
   claim result.size > 0
-    and result[1..] == satellites.flat_map(satellite => pass_rows(satellite, minimum, unit))
+    and result[1..] == satellites.flat_map(satellite => pass_rows(satellite, minimum))
 
   var rows: List<List<Text>> = [["satellite", "from", "to", unit.name]]
-  for satellite in satellites { rows.append(pass_rows(satellite, minimum, unit)) }
+  for satellite in satellites { rows.append(pass_rows(satellite, minimum)) }
   rows
 }
 
-fn pass_rows(satellite: Satellite, minimum: Int, unit: Unit) -> List<List<Text>> {
+fn pass_rows(satellite: Satellite, minimum: Int) -> List<List<Text>> {
+  require satellite.amounts.lengths.size == satellite.coverage.passes.spans.size
   claim result.size == satellite.coverage.passes.spans.size
   claim every at, pass in satellite.coverage.passes.spans {
-    result[at]
-      == pass_row(satellite.name, pass, Amounts.of(satellite.coverage, unit).lengths[at], minimum)
+    result[at] == pass_row(satellite.name, pass, satellite.amounts.lengths[at], minimum)
   }
 
   passes = satellite.coverage.passes.spans
-  lengths = Amounts.of(satellite.coverage, unit).lengths
+  lengths = satellite.amounts.lengths
   List.filled_by(passes.size, at => pass_row(satellite.name, passes[at], lengths[at], minimum))
 }
 
@@ -217,7 +233,7 @@ fn shares_table(week: Week, shares: Map<Text, Share>, unit: Unit) -> List<List<T
   claim every name, share in shares { result[1..].has(share_row(name, share, unit)) }
 
   var rows: List<List<Text>> = [days_header(week, ["booked", "unusable", "displaced", "visible"])]
-  rows.append(shares.keys().sorted().map(name => share_row(name, shares[name], unit)))
+  rows.append(by_name(shares).map(named => share_row(named.name, named.value, unit)))
   rows
 }
 
@@ -240,7 +256,7 @@ fn share_row(name: Str, share: Share, unit: Unit) -> List<Text> {
   visible = unit.round(share.visible)
   unsold = visible - unit.round(share.booked.total)
   amounts = unit.round_parts([share.unusable, share.displaced], unsold)
-  var row = days_row(name, share.booked, unit)
+  var row = days_row(name, Amounts.of(share.booked, unit))
   row.append(["{amounts[0]}", "{amounts[1]}", "{visible}"])
   row
 }
@@ -359,6 +375,9 @@ fn timestamp(second: Int) -> Text {
 }
 
 // ## What the cells say, for the claims
+
+// Whether the satellite's amounts are those of its coverage, in this unit.
+spec fn Satellite.is_in(self, unit: Unit) -> Bool { @amounts == Amounts.of(@coverage, unit) }
 
 // Whether the cell reads as this number.
 spec fn shows(cell: Str, number: Int) -> Bool { parsed_int(cell) == number }
