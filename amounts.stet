@@ -1,18 +1,23 @@
-// Rounds a satellite's days and its passes together, so that they agree. Days that a pass joins
-// across midnight are a group, and any other day is a group alone. The groups are rounded to add up
-// to the week. Then each group's days are rounded to add up to the group, and so are its passes.
+// Works out every amount of time that the tables show, in seconds or in minutes.
+//
+// A satellite's days and its passes are rounded together, so that they agree. Days that a pass
+// joins across midnight are a group, and any other day is a group alone. The groups are rounded to
+// add up to the week. Then each group's days are rounded to add up to the group, and so are its
+// passes. Bookings are rounded in the same way as passes.
 
-part proofs/amounts
+part proofs/amounts, proofs/booking_lengths
 
 must only panic explicitly
 
+import ./antenna { Booking }
+import ./booking { Schedule, Share, spans_of }
 import ./spans { Span, Timeline, are_apart, covers }
 import ./tally { Coverage }
 import ./units { Unit }
 import ./weeks { Week, day_span }
 
 // What the tables show for each day of the week, for each pass or booking, and for the whole week.
-pub data Amounts { days: List<Int>, lengths: List<Int>, total: Int }
+pub data Amounts { days: List<Int>, lengths: List<Int>, total: Int } where days.size == 7
 
 pub fn Amounts.of(coverage: Coverage, unit: Unit) -> Amounts {
   claim result.total == unit.nearest(coverage.total)
@@ -92,6 +97,105 @@ fn round_groups(parts: [Int], edges: [Int], totals: [Int], unit: Unit) -> List<I
   }
 
   amounts
+}
+
+// ## A schedule
+
+// What the tables show for one satellite's share.
+pub data ShareAmounts { booked: Amounts, unusable: Int, displaced: Int, visible: Int }
+
+pub fn ShareAmounts.of(share: Share, unit: Unit) -> ShareAmounts {
+  claim result.booked == Amounts.of(share.booked, unit)
+  claim result.visible == unit.nearest(share.visible)
+  claim unit.are_parts(
+    [result.unusable, result.displaced],
+    [share.unusable, share.displaced],
+    result.visible - result.booked.total,
+  )
+
+  // `booked` is what's sold, so it keeps its nearest amount and the other two parts give way.
+  booked = Amounts.of(share.booked, unit)
+  visible = Int(unit.round(share.visible))
+  unsold = unit.round_parts([share.unusable, share.displaced], visible - booked.total)
+  ShareAmounts { booked, unusable: unsold[0], displaced: unsold[1], visible }
+}
+
+// What the tables show for each satellite's share, for each booking, and for all the bookings.
+pub data ScheduleAmounts { shares: Map<Text, ShareAmounts>, lengths: List<Int>, total: i128 }
+
+pub fn ScheduleAmounts.of(schedule: Schedule, unit: Unit) -> ScheduleAmounts {
+  claim result.shares.size == schedule.shares.size
+  claim every name, share in schedule.shares {
+    result.shares.get(name) == ShareAmounts.of(share, unit)
+  }
+
+  claim result.lengths.size == schedule.bookings.size
+  claim every at, booking in schedule.bookings {
+    unit.is_near(result.lengths[at], booking.span.end - booking.span.start)
+  }
+
+  // A booking's length is the one that was rounded together with its satellite's days.
+  claim every name, share in schedule.shares {
+    lengths_for(name, schedule.bookings, result.lengths) == Amounts.of(share.booked, unit).lengths
+  }
+
+  shares = amounts_by_satellite(schedule.shares, unit)
+  lengths = booking_lengths(schedule.bookings, shares)
+  proof dealt_lengths_are_right(schedule, shares, lengths, unit)
+  ScheduleAmounts { shares, lengths, total: unit.round(schedule.total()) }
+}
+
+fn amounts_by_satellite(shares: Map<Text, Share>, unit: Unit) -> Map<Text, ShareAmounts> {
+  claim result.size == shares.size
+  claim every name, share in shares { result.get(name) == ShareAmounts.of(share, unit) }
+
+  var amounts = Map<Text, ShareAmounts>()
+  amounts.reserve(shares.size)
+  for name, share in shares {
+    invariant amounts.size + _rest.size() == shares.size
+    invariant every done, _ in amounts { not _rest.has(done) }
+    invariant every done, own in shares {
+      _rest.has(done) or amounts.get(done) == ShareAmounts.of(own, unit)
+    }
+
+    amounts[name] = ShareAmounts.of(share, unit)
+  }
+
+  amounts
+}
+
+// Deals out each satellite's lengths among the bookings, which are in order of time.
+fn booking_lengths(bookings: [Booking], shares: Map<Text, ShareAmounts>) -> List<Int> {
+  proved require every booking in bookings {
+    shares.has(booking.satellite)
+      and shares[booking.satellite].booked.lengths.size
+        == spans_of(bookings, booking.satellite).size
+  }
+
+  claim result.size == bookings.size
+  claim every at, booking in bookings {
+    shares[booking.satellite].booked.lengths.get(place_of(bookings, at)) == result[at]
+  }
+
+  var lengths = List<Int>(), dealt = Map<Str, Int>()
+  for at, booking in bookings {
+    invariant every name: Text {
+      (dealt.get(name) else 0) == spans_of(bookings[..at], name).size
+    }
+
+    invariant lengths.size == at
+    invariant every done in 0..at {
+      shares[bookings[done].satellite].booked.lengths.get(place_of(bookings, done)) == lengths[done]
+    }
+
+    proof is_in_its_place(bookings, at)
+    edit count = dealt.get_or_insert(booking.satellite, 0)
+    prove count == place_of(bookings, at)
+    lengths.push(shares[booking.satellite].booked.lengths[count])
+    count += 1
+  }
+
+  lengths
 }
 
 // ## The terms of the claims
@@ -186,4 +290,17 @@ spec fn group_of(parts: [Int], edges: [Int], at: Int) -> [Int] {
 
 spec fn sums_between(parts: [Int], edges: [Int]) -> [Int] {
   range_list(0, edges.size - 1).map(at => group_of(parts, edges, at).sum())
+}
+
+// Those of the lengths that are at the positions of the satellite's bookings.
+pub spec fn lengths_for(satellite: Str, bookings: [Booking], lengths: [Int]) -> [Int] {
+  range_list(0, min(bookings.size, lengths.size))
+    .filter(at => bookings[at].satellite == satellite)
+    .map(at => lengths[at])
+}
+
+// How many bookings the satellite has before this one.
+spec fn place_of(bookings: [Booking], at: Int) -> Int {
+  booking = bookings.get(at) else return 0
+  spans_of(bookings[..at], booking.satellite).size
 }

@@ -1,18 +1,16 @@
 // Lays out a week's coverage as two tables: each satellite's totals, and then its merged passes.
-// A schedule has two of its own: each satellite's share, and then the bookings. Amounts of
-// time are in seconds or minutes, and in either a satellite's amounts add up.
+// A schedule has two of its own: each satellite's share, and then the bookings. Nothing is rounded
+// here. The amounts of time, in seconds or in minutes, come from amounts.stet.
 
 pub module
-
-part proofs/report
 
 must only panic explicitly
 
 import time { Date, Timestamp }
 import unicode { Align }
-import ./amounts { Amounts, agree, are_lengths }
+import ./amounts { Amounts, ScheduleAmounts, ShareAmounts, agree, lengths_for }
 import ./antenna { Booking }
-import ./booking { Schedule, Share, spans_of }
+import ./booking { Schedule, Share }
 import ./tally { Coverage, is_short }
 import ./spans { Span, Timeline }
 import ./units { Unit }
@@ -49,12 +47,13 @@ pub fn render_schedule(week: Week, schedule: Schedule, unit: Unit = :seconds) ->
   // The days are headed by `week`, and filled by each share's own.
   proved require every _, share in schedule.shares { share.booked.week == week }
 
-  total = unit.round(schedule.total())
+  amounts = ScheduleAmounts.of(schedule, unit)
+  total = amounts.total
   """
     Booked {unit.name}, {dates_of(week)} (UTC)
-    {format_totals(shares_table(week, schedule.shares, unit))}
+    {format_totals(shares_table(week, amounts.shares))}
     Bookings ({total} {if total == 1 { unit.singular } else { unit.name }} in all)
-    {format_spans(bookings_table(schedule, unit))}
+    {format_spans(bookings_table(schedule, amounts.lengths, unit))}
     """
 }
 
@@ -71,11 +70,28 @@ pub proof fn days_agree_with_passes(name: Str, coverage: Coverage, minimum: Int,
 // **Nor by adding up its bookings.**
 pub proof fn days_agree_with_bookings(schedule: Schedule, name: Text, unit: Unit) {
   require schedule.shares.has(name)
+
+  spec amounts = ScheduleAmounts.of(schedule, unit)
   claim agree(
-    days_in(share_row(name, schedule.shares[name], unit)),
-    lengths_for(name, schedule.bookings, booking_lengths(schedule, unit)),
+    days_in(share_row(name, amounts.shares[name])),
+    lengths_for(name, schedule.bookings, amounts.lengths),
     schedule.shares[name].booked,
   )
+}
+
+// **A share's row shows its seconds, and adds up as it's printed.**
+proof fn share_rows_add_up(name: Str, share: Share, unit: Unit) {
+  spec row = share_row(name, ShareAmounts.of(share, unit))
+  claim row.size == 12 and shows_days(row, share.booked.week, name, share.booked.passes, unit)
+  claim shows_amount(row[9], share.unusable, unit) and shows_amount(row[10], share.displaced, unit)
+  claim shows(row[11], unit.nearest(share.visible))
+  claim unit.are_parts(
+    [number_in(row[9]), number_in(row[10])],
+    [share.unusable, share.displaced],
+    unit.nearest(share.visible) - unit.nearest(share.booked.total),
+  )
+
+  claim number_in(row[8]) + number_in(row[9]) + number_in(row[10]) == number_in(row[11])
 }
 
 fn dates_of(week: Week) -> Text {
@@ -173,7 +189,6 @@ fn totals_row(satellite: Satellite, minimum: Int, unit: Unit) -> List<Text> {
 
 // Returns the cells that both kinds of totals begin with: the name, each day, and the week.
 fn days_row(name: Str, amounts: Amounts) -> List<Text> {
-  proved require amounts.days.size == 7
   claim result.size == 9 and result[0] == name and shows(result[8], amounts.total)
   claim every day, amount in amounts.days { shows(result[1 + day], amount) }
   claim days_in(result) == amounts.days
@@ -227,118 +242,40 @@ fn pass_row(name: Str, pass: Span, length: Int, minimum: Int) -> List<Text> {
   row
 }
 
-fn shares_table(week: Week, shares: Map<Text, Share>, unit: Unit) -> List<List<Text>> {
+fn shares_table(week: Week, shares: Map<Text, ShareAmounts>) -> List<List<Text>> {
   // **Each satellite has one row, with its own share.**
   claim result.size == 1 + shares.size
-  claim every name, share in shares { result[1..].has(share_row(name, share, unit)) }
+  claim every name, share in shares { result[1..].has(share_row(name, share)) }
 
   var rows: List<List<Text>> = [days_header(week, ["booked", "unusable", "displaced", "visible"])]
-  rows.append(by_name(shares).map(named => share_row(named.name, named.value, unit)))
+  rows.append(by_name(shares).map(named => share_row(named.name, named.value)))
   rows
 }
 
-fn share_row(name: Str, share: Share, unit: Unit) -> List<Text> {
-  claim result.size == 12 and shows_days(result, share.booked.week, name, share.booked.passes, unit)
-  claim days_in(result) == Amounts.of(share.booked, unit).days
-  claim shows_amount(result[9], share.unusable, unit)
-    and shows_amount(result[10], share.displaced, unit)
-  claim shows(result[11], unit.nearest(share.visible))
-  claim unit.are_parts(
-    [number_in(result[9]), number_in(result[10])],
-    [share.unusable, share.displaced],
-    unit.nearest(share.visible) - unit.nearest(share.booked.total),
-  )
+fn share_row(name: Str, share: ShareAmounts) -> List<Text> {
+  claim result.size == 12 and result[..9] == days_row(name, share.booked)
+  claim shows(result[9], share.unusable)
+    and shows(result[10], share.displaced)
+    and shows(result[11], share.visible)
 
-  // **The row adds up as it's printed.**
-  claim number_in(result[8]) + number_in(result[9]) + number_in(result[10]) == number_in(result[11])
-
-  // `booked` is what's sold, so it keeps its nearest amount and the other two parts give way.
-  visible = unit.round(share.visible)
-  unsold = visible - unit.round(share.booked.total)
-  amounts = unit.round_parts([share.unusable, share.displaced], unsold)
-  var row = days_row(name, Amounts.of(share.booked, unit))
-  row.append(["{amounts[0]}", "{amounts[1]}", "{visible}"])
+  var row = days_row(name, share.booked)
+  row.append(["{share.unusable}", "{share.displaced}", "{share.visible}"])
   row
 }
 
-fn bookings_table(schedule: Schedule, unit: Unit) -> List<List<Text>> {
+fn bookings_table(schedule: Schedule, lengths: [Int], unit: Unit) -> List<List<Text>> {
+  proved require lengths.size == schedule.bookings.size
+  proved require lengths == ScheduleAmounts.of(schedule, unit).lengths
+
   // **Each booking has one row.**
   claim result.size == 1 + schedule.bookings.size
   claim every at, booking in schedule.bookings {
-    result[1 + at] == booking_row(booking, booking_lengths(schedule, unit)[at])
+    result[1 + at] == booking_row(booking, lengths[at])
   }
 
-  lengths = booking_lengths(schedule, unit)
   var rows: List<List<Text>> = [["satellite", "from", "to", unit.name]]
   for at, booking in schedule.bookings { rows.push(booking_row(booking, lengths[at])) }
   rows
-}
-
-// Returns the length of each booking. A satellite's are rounded together with its days.
-fn booking_lengths(schedule: Schedule, unit: Unit) -> List<Int> {
-  claim result.size == schedule.bookings.size
-  claim every at, booking in schedule.bookings {
-    unit.is_near(result[at], booking.span.end - booking.span.start)
-  }
-
-  claim every name, share in schedule.shares {
-    lengths_for(name, schedule.bookings, result) == Amounts.of(share.booked, unit).lengths
-  }
-
-  bookings = schedule.bookings
-
-  // Seconds need no rounding, so they're spared the lookups by name.
-  if unit is :seconds {
-    seconds = bookings.map(booking => Int(booking.span.seconds()))
-    proof seconds_are_lengths(schedule, seconds)
-    return seconds
-  }
-
-  by_satellite = lengths_by_satellite(schedule.shares, unit)
-  var lengths = List<Int>(), listed = Map<Str, Int>()
-  for at, booking in bookings {
-    invariant every name: Text {
-      (listed.get(name) else 0) == spans_of(bookings[..at], name).size
-    }
-
-    invariant lengths.size == at
-    invariant every done in 0..at {
-      by_satellite[bookings[done].satellite].get(place_of(bookings, done)) == lengths[done]
-    }
-
-    proof is_in_its_place(bookings, at)
-    edit count = listed.get_or_insert(booking.satellite, 0)
-    prove count == place_of(bookings, at)
-    prove by_satellite[booking.satellite].size == spans_of(bookings, booking.satellite).size
-    lengths.push(by_satellite[booking.satellite][count])
-    count += 1
-  }
-
-  proof dealt_lengths_are_right(schedule, by_satellite, lengths, unit)
-  lengths
-}
-
-fn lengths_by_satellite(shares: Map<Text, Share>, unit: Unit) -> Map<Text, List<Int>> {
-  claim every name, share in shares {
-    result.has(name) and are_lengths(result[name], share.booked, unit)
-  }
-
-  claim every name, share in shares { result[name] == Amounts.of(share.booked, unit).lengths }
-
-  var lengths = Map<Text, List<Int>>()
-  for name, share in shares {
-    invariant every done, own in shares {
-      _rest.has(done) or (lengths.has(done) and are_lengths(lengths[done], own.booked, unit))
-    }
-
-    invariant every done, own in shares {
-      _rest.has(done) or lengths.get(done) == Amounts.of(own.booked, unit).lengths
-    }
-
-    lengths[name] = Amounts.of(share.booked, unit).lengths
-  }
-
-  lengths
 }
 
 fn booking_row(booking: Booking, length: Int) -> List<Text> {
@@ -410,13 +347,6 @@ spec fn shows_days(row: [Text], week: Week, name: Str, seconds: Timeline, unit: 
     })
     and shows(row[8], unit.nearest(seconds.count_in(week.span())))
     and days_in(row).sum() == number_in(row[8])
-}
-
-// Those of the lengths that are at the positions of the satellite's bookings.
-spec fn lengths_for(satellite: Str, bookings: [Booking], lengths: [Int]) -> [Int] {
-  range_list(0, min(bookings.size, lengths.size))
-    .filter(at => bookings[at].satellite == satellite)
-    .map(at => lengths[at])
 }
 
 // Whether the row has the satellite's name, the seconds that count on each of the week's days and

@@ -1,11 +1,5 @@
-// Lemmas for the sums in the tables.
-part of report
-
-// How many bookings the satellite has before this one.
-spec fn place_of(bookings: [Booking], at: Int) -> Int {
-  booking = bookings.get(at) else return 0
-  spans_of(bookings[..at], booking.satellite).size
-}
+// Lemmas for dealing out each satellite's lengths among the bookings.
+part of amounts
 
 proof fn is_in_its_place(bookings: [Booking], at: Int) {
   require 0 <= at < bookings.size
@@ -38,17 +32,17 @@ proof fn are_dealt_in_order(
 
 proof fn dealt_lengths_are_right(
   schedule: Schedule,
-  by_satellite: Map<Text, List<Int>>,
+  shares: Map<Text, ShareAmounts>,
   lengths: [Int],
   unit: Unit,
 ) {
   require lengths.size == schedule.bookings.size
   require every name, share in schedule.shares {
-    by_satellite.has(name) and are_lengths(by_satellite[name], share.booked, unit)
+    shares.has(name) and are_lengths(shares[name].booked.lengths, share.booked, unit)
   }
 
   require every at, booking in schedule.bookings {
-    by_satellite[booking.satellite].get(place_of(schedule.bookings, at)) == lengths[at]
+    shares[booking.satellite].booked.lengths.get(place_of(schedule.bookings, at)) == lengths[at]
   }
 
   claim every at, booking in schedule.bookings {
@@ -58,25 +52,8 @@ proof fn dealt_lengths_are_right(
   }
 
   claim every name, _ in schedule.shares {
-    lengths_for(name, schedule.bookings, lengths) == by_satellite[name]
+    lengths_for(name, schedule.bookings, lengths) == shares[name].booked.lengths
   } by {
-    are_dealt_in_order(name, schedule.bookings, lengths, by_satellite[name], lengths.size)
-  }
-}
-
-proof fn seconds_are_lengths(schedule: Schedule, seconds: [Int]) {
-  require seconds == schedule.bookings.map(booking => booking.span.end - booking.span.start)
-  claim every name, share in schedule.shares {
-    lengths_for(name, schedule.bookings, seconds)
-      == share.booked.passes.spans.map(span => span.end - span.start)
-  } by {
-    own = share.booked.passes.spans.map(span => span.end - span.start)
-    prove every at, booking in schedule.bookings {
-      if booking.satellite == name { own.get(place_of(schedule.bookings, at)) == seconds[at] }
-    } by {
-      is_in_its_place(schedule.bookings, at)
-    }
-
-    are_dealt_in_order(name, schedule.bookings, seconds, own, seconds.size)
+    are_dealt_in_order(name, schedule.bookings, lengths, shares[name].booked.lengths, lengths.size)
   }
 }
