@@ -21,8 +21,9 @@ pub data Amounts { days: List<Int>, lengths: List<Int>, total: Int } where days.
 
 pub fn Amounts.of(coverage: Coverage, unit: Unit) -> Amounts {
   claim result.total == unit.nearest(coverage.total)
-  claim are_days(result.days, coverage, unit) and are_lengths(result.lengths, coverage, unit)
-  claim agree(result.days, result.lengths, coverage)
+  claim are_rounded_days(result.days, coverage, unit)
+    and are_rounded_lengths(result.lengths, coverage, unit)
+  claim days_add_up_to_passes(result.days, result.lengths, coverage)
   claim unit is :seconds or are_rounded_by_group(result.days, result.lengths, coverage, unit)
 
   daily = List.filled_by(7, day => coverage.daily[coverage.week.first_day + day])
@@ -81,12 +82,13 @@ fn round_groups(parts: [Int], edges: [Int], totals: [Int], unit: Unit) -> List<I
   proved require every part in parts { part >= 0 }
   proved require are_edges(edges, parts.size) and edges.size == totals.size + 1
   proved require every at, total in totals { unit.is_near(total, group_of(parts, edges, at).sum()) }
-  claim are_near(result, parts, unit) and are_parts_of_groups(result, parts, edges, totals, unit)
+  claim are_within_a_unit(result, parts, unit)
+    and are_parts_of_groups(result, parts, edges, totals, unit)
   claim every at, edge in edges { result[..edge].sum() == totals[..at].sum() }
 
   var amounts = List<Int>()
   for at, total in totals {
-    invariant amounts.size == edges[at] and are_near(amounts, parts[..edges[at]], unit)
+    invariant amounts.size == edges[at] and are_within_a_unit(amounts, parts[..edges[at]], unit)
 
     // Each group so far adds up to its own total.
     invariant every done in 0..at {
@@ -201,18 +203,20 @@ fn booking_lengths(bookings: [Booking], shares: Map<Text, ShareAmounts>) -> List
 // ## The terms of the claims
 
 // Whether the amounts stand for the seconds on each day, and add up to the week's nearest amount.
-pub spec fn are_days(amounts: [Int], coverage: Coverage, unit: Unit) -> Bool {
-  are_near(amounts, daily_seconds(coverage), unit) and amounts.sum() == unit.nearest(coverage.total)
+pub spec fn are_rounded_days(amounts: [Int], coverage: Coverage, unit: Unit) -> Bool {
+  are_within_a_unit(amounts, daily_seconds(coverage), unit)
+    and amounts.sum() == unit.nearest(coverage.total)
 }
 
 // Whether the amounts stand for the passes, and add up to the week's nearest amount.
-pub spec fn are_lengths(amounts: [Int], coverage: Coverage, unit: Unit) -> Bool {
-  are_near(amounts, pass_seconds(coverage), unit) and amounts.sum() == unit.nearest(coverage.total)
+pub spec fn are_rounded_lengths(amounts: [Int], coverage: Coverage, unit: Unit) -> Bool {
+  are_within_a_unit(amounts, pass_seconds(coverage), unit)
+    and amounts.sum() == unit.nearest(coverage.total)
 }
 
 // Whether the days and the passes come to the same amount up to each midnight that no pass crosses.
 // So the days between two such midnights add up to their own passes.
-pub spec fn agree(days: [Int], lengths: [Int], coverage: Coverage) -> Bool {
+pub spec fn days_add_up_to_passes(days: [Int], lengths: [Int], coverage: Coverage) -> Bool {
   days.size == 7 and lengths.size == coverage.passes.spans.size and every day in 0..=7 {
     is_crossed(coverage, day) or days[..day].sum() == lengths[..passes_before(coverage, day)].sum()
   }
@@ -242,7 +246,7 @@ spec fn are_parts_of_groups(
   }
 }
 
-spec fn are_near(amounts: [Int], parts: [Int], unit: Unit) -> Bool {
+spec fn are_within_a_unit(amounts: [Int], parts: [Int], unit: Unit) -> Bool {
   amounts.size == parts.size and every at, part in parts { unit.is_near(amounts[at], part) }
 }
 

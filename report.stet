@@ -8,7 +8,7 @@ must only panic explicitly
 
 import time { Date, Timestamp }
 import unicode { Align }
-import ./amounts { Amounts, ScheduleAmounts, ShareAmounts, agree, lengths_for }
+import ./amounts { Amounts, ScheduleAmounts, ShareAmounts, days_add_up_to_passes, lengths_for }
 import ./antenna { Booking }
 import ./booking { Schedule, Share }
 import ./tally { Coverage, is_short }
@@ -60,7 +60,7 @@ pub fn render_schedule(week: Week, schedule: Schedule, unit: Unit = :seconds) ->
 // **No day can be disputed by adding up its passes,** as the two tables print them.
 pub proof fn days_agree_with_passes(name: Str, coverage: Coverage, minimum: Int, unit: Unit) {
   spec satellite = Satellite.of(name, coverage, unit)
-  claim agree(
+  claim days_add_up_to_passes(
     days_in(totals_row(satellite, minimum, unit)),
     pass_rows(satellite, minimum).map(row => number_in(row[3])),
     coverage,
@@ -72,7 +72,7 @@ pub proof fn days_agree_with_bookings(schedule: Schedule, name: Text, unit: Unit
   require schedule.shares.has(name)
 
   spec amounts = ScheduleAmounts.of(schedule, unit)
-  claim agree(
+  claim days_add_up_to_passes(
     days_in(share_row(name, amounts.shares[name])),
     lengths_for(name, schedule.bookings, amounts.lengths),
     schedule.shares[name].booked,

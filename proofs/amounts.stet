@@ -22,7 +22,7 @@ proof fn first_days_add_up(seconds: Timeline, week: Week, daily: [Int]) {
 
 proof fn seconds_agree(coverage: Coverage, daily: [Int], seconds: [Int]) {
   require daily == daily_seconds(coverage), seconds == pass_seconds(coverage)
-  claim agree(daily, seconds, coverage)
+  claim days_add_up_to_passes(daily, seconds, coverage)
 
   prove every day in 0..=7 {
     is_crossed(coverage, day) or daily[..day].sum() == seconds[..passes_before(coverage, day)].sum()

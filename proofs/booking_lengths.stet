@@ -38,7 +38,7 @@ proof fn dealt_lengths_are_right(
 ) {
   require lengths.size == schedule.bookings.size
   require every name, share in schedule.shares {
-    shares.has(name) and are_lengths(shares[name].booked.lengths, share.booked, unit)
+    shares.has(name) and are_rounded_lengths(shares[name].booked.lengths, share.booked, unit)
   }
 
   require every at, booking in schedule.bookings {
