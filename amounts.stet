@@ -19,86 +19,107 @@ import ./weeks { Week, day_span }
 // What the tables show for each day of the week, for each pass or booking, and for the whole week.
 pub data Amounts { days: List<Int>, lengths: List<Int>, total: Int } where days.size == 7
 
+// Days that passes join across midnight, or else one day alone, and the passes that fall on them.
+// No pass leaves its group, so a group's days have the same seconds as its passes.
+type Group { days: Run, passes: Run }
+
+// The positions in a list from `start` up to, but not including, `end`.
+type Run { start: Int, end: Int }
+
 pub fn Amounts.of(coverage: Coverage, unit: Unit) -> Amounts {
-  claim result.total == unit.nearest(coverage.total)
-  claim are_rounded_days(result.days, coverage, unit)
-    and are_rounded_lengths(result.lengths, coverage, unit)
-  claim days_add_up_to_passes(result.days, result.lengths, coverage)
-  claim unit is :seconds or are_rounded_by_group(result.days, result.lengths, coverage, unit)
+  claim result.stand_for(coverage, unit)
 
-  daily = List.filled_by(7, day => coverage.daily[coverage.week.first_day + day])
-  seconds = coverage.passes.spans.map(pass => Int(pass.seconds()))
+  // These start as seconds, and are rounded where they stand.
+  var days = List.filled_by(7, day => coverage.daily[coverage.week.first_day + day])
+  var lengths = coverage.passes.spans.map(pass => Int(pass.seconds()))
+  spec daily = days
+  spec seconds = lengths
+  proof days_add_up(coverage, days)
+  proof seconds_agree(coverage, days, lengths)
+
   total = Int(unit.round(coverage.total))
-  proof days_add_up(coverage, daily)
-  proof seconds_agree(coverage, daily, seconds)
-
-  // Seconds need no rounding, so they're spared the search for groups.
-  if unit is :seconds { return Amounts { days: daily, lengths: seconds, total } }
-
-  (day_edges, pass_edges) = edges_of(coverage)
-  group_seconds = group_sums(daily, day_edges)
-  groups = unit.round_parts(group_seconds, total)
-  proof same_sums(daily, day_edges, seconds, pass_edges)
-  days = round_groups(daily, day_edges, groups, unit)
-  lengths = round_groups(seconds, pass_edges, groups, unit)
+  groups = groups_of(coverage)
+  totals = group_totals(groups, days, total, unit)
+  proof same_sums(groups, coverage, days, lengths)
+  round_groups(edit days, edit lengths, groups, totals, unit)
+  proof rounded_runs_add_up(days, daily, day_runs(groups), totals, unit, groups.size)
+  proof rounded_runs_add_up(lengths, seconds, pass_runs(groups), totals, unit, groups.size)
+  proof groups_agree(days, lengths, groups, coverage)
   Amounts { days, lengths, total }
 }
 
-// Returns how many days, and how many passes, come before each midnight that no pass crosses. So
-// each group's days, or its passes, are those from one edge to the next.
-fn edges_of(coverage: Coverage) -> (List<Int>, List<Int>) {
-  claim result.0 == uncrossed_midnights(coverage)
-  claim result.1 == result.0.map(day => passes_before(coverage, day))
-  claim are_edges(result.0, 7) and are_edges(result.1, coverage.passes.spans.size)
+// Returns the week's groups in order. One ends at each midnight that no pass crosses.
+fn groups_of(coverage: Coverage) -> List<Group> {
+  claim result == groups_between(uncrossed_midnights(coverage), coverage)
+  claim are_end_to_end(day_runs(result), 7)
+    and are_end_to_end(pass_runs(result), coverage.passes.spans.size)
 
+  prove not is_crossed(coverage, 0) and passes_before(coverage, 0) == 0
   passes = coverage.passes.spans
-  var day_edges = List<Int>(), pass_edges = List<Int>()
-  for day in 0..8 {
-    invariant day_edges == range_list(0, day).filter(done => not is_crossed(coverage, done))
-    invariant pass_edges == day_edges.map(done => passes_before(coverage, done))
+  var groups = List<Group>(), first_day = 0, first_pass = 0
+  groups.reserve(7)
+  for day in 1..8 {
+    spec midnights = range_list(0, day).filter(done => not is_crossed(coverage, done))
+
+    invariant groups == groups_between(midnights, coverage)
+    invariant midnights.last() == first_day and first_pass == passes_before(coverage, first_day)
 
     midnight = day_span(coverage.week.first_day + day).start
-    if passes.any(pass => pass.start < midnight < pass.end) { continue }
-    day_edges.push(day)
-    pass_edges.push(passes.count(pass => pass.start < midnight))
+    pass_count = passes.partition_point(pass => pass.start < midnight)
+    proof earlier_passes_come_first(passes, midnight)
+    prove pass_count == passes_before(coverage, day)
+
+    // The passes are in order, so only the last that starts before midnight can cross it.
+    if pass_count > 0 and passes[pass_count - 1].end > midnight { continue }
+    prove not is_crossed(coverage, day)
+    groups.push(Group {
+      days: Run { start: first_day, end: day },
+      passes: Run { start: first_pass, end: pass_count },
+    })
+
+    (first_day, first_pass) = (day, pass_count)
   }
 
-  proof midnights_are_edges(coverage, day_edges, pass_edges)
-  (day_edges, pass_edges)
+  proof groups_divide_the_week(groups, coverage)
+  groups
 }
 
-fn group_sums(daily: [Int], edges: [Int]) -> List<Int> {
-  proved require daily.size == 7 and are_edges(edges, 7)
+// Shares out the week's amount among its groups.
+fn group_totals(groups: [Group], daily: [Int], total: Int, unit: Unit) -> List<Int> {
+  proved require daily.size == 7 and are_end_to_end(day_runs(groups), 7)
   proved require every seconds in daily { 0 <= seconds <= 86_400 }
-  claim result == sums_between(daily, edges)
-  claim result.sum() == daily.sum() and every seconds in result { seconds >= 0 }
+  proved require unit.is_near(total, daily.sum())
+  claim unit.are_parts(result, sums_of(daily, day_runs(groups)), total)
 
-  proof sums_add_up(daily, edges, edges.size - 1)
-  List.filled_by(edges.size - 1, at => daily[edges[at]..edges[at + 1]].sum())
+  proof sums_add_up(daily, day_runs(groups), groups.size)
+  var totals = groups.map(group => seconds_on(daily, group.days))
+  prove totals == sums_of(daily, day_runs(groups))
+  unit.round_parts(edit totals, total)
+  totals
 }
 
-// Rounds the parts between each edge and the next, so that they add up to that group's total.
-fn round_groups(parts: [Int], edges: [Int], totals: [Int], unit: Unit) -> List<Int> {
-  proved require every part in parts { part >= 0 }
-  proved require are_edges(edges, parts.size) and edges.size == totals.size + 1
-  proved require every at, total in totals { unit.is_near(total, group_of(parts, edges, at).sum()) }
-  claim are_within_a_unit(result, parts, unit)
-    and are_parts_of_groups(result, parts, edges, totals, unit)
-  claim every at, edge in edges { result[..edge].sum() == totals[..at].sum() }
+fn seconds_on(daily: [Int], days: Run) -> Int {
+  proved require 0 <= days.start <= days.end <= daily.size and daily.size == 7
+  proved require every seconds in daily { 0 <= seconds <= 86_400 }
+  claim result == days.items_in(daily).sum()
 
-  var amounts = List<Int>()
-  for at, total in totals {
-    invariant amounts.size == edges[at] and are_within_a_unit(amounts, parts[..edges[at]], unit)
+  daily[days.start..days.end].sum()
+}
 
-    // Each group so far adds up to its own total.
-    invariant every done in 0..at {
-      unit.are_parts(group_of(amounts, edges, done), group_of(parts, edges, done), totals[done])
-    }
+// Rounds each group's days so that they add up to its total, and its passes likewise.
+fn round_groups(edit days: [Int], edit lengths: [Int], groups: [Group], totals: [Int], unit: Unit) {
+  proved require can_round(days, day_runs(groups), totals, unit)
+  proved require can_round(lengths, pass_runs(groups), totals, unit)
+  claim are_parts_of_runs(days, old days, day_runs(groups), totals, unit)
+  claim are_parts_of_runs(lengths, old lengths, pass_runs(groups), totals, unit)
 
-    amounts.append(unit.round_parts(parts[edges[at]..edges[at + 1]], total))
+  for at, group in groups {
+    invariant is_rounded_up_to(at, days, old days, day_runs(groups), totals, unit)
+    invariant is_rounded_up_to(at, lengths, old lengths, pass_runs(groups), totals, unit)
+
+    unit.round_parts(edit days[group.days.start..group.days.end], totals[at])
+    unit.round_parts(edit lengths[group.passes.start..group.passes.end], totals[at])
   }
-
-  amounts
 }
 
 // ## A schedule
@@ -107,18 +128,13 @@ fn round_groups(parts: [Int], edges: [Int], totals: [Int], unit: Unit) -> List<I
 pub data ShareAmounts { booked: Amounts, unusable: Int, displaced: Int, visible: Int }
 
 pub fn ShareAmounts.of(share: Share, unit: Unit) -> ShareAmounts {
-  claim result.booked == Amounts.of(share.booked, unit)
-  claim result.visible == unit.nearest(share.visible)
-  claim unit.are_parts(
-    [result.unusable, result.displaced],
-    [share.unusable, share.displaced],
-    result.visible - result.booked.total,
-  )
+  claim result.stand_for(share, unit)
 
   // `booked` is what's sold, so it keeps its nearest amount and the other two parts give way.
   booked = Amounts.of(share.booked, unit)
   visible = Int(unit.round(share.visible))
-  unsold = unit.round_parts([share.unusable, share.displaced], visible - booked.total)
+  var unsold = [share.unusable, share.displaced]
+  unit.round_parts(edit unsold, visible - booked.total)
   ShareAmounts { booked, unusable: unsold[0], displaced: unsold[1], visible }
 }
 
@@ -126,20 +142,7 @@ pub fn ShareAmounts.of(share: Share, unit: Unit) -> ShareAmounts {
 pub data ScheduleAmounts { shares: Map<Text, ShareAmounts>, lengths: List<Int>, total: i128 }
 
 pub fn ScheduleAmounts.of(schedule: Schedule, unit: Unit) -> ScheduleAmounts {
-  claim result.shares.size == schedule.shares.size
-  claim every name, share in schedule.shares {
-    result.shares.get(name) == ShareAmounts.of(share, unit)
-  }
-
-  claim result.lengths.size == schedule.bookings.size
-  claim every at, booking in schedule.bookings {
-    unit.is_near(result.lengths[at], booking.span.end - booking.span.start)
-  }
-
-  // A booking's length is the one that was rounded together with its satellite's days.
-  claim every name, share in schedule.shares {
-    lengths_for(name, schedule.bookings, result.lengths) == Amounts.of(share.booked, unit).lengths
-  }
+  claim result.stand_for(schedule, unit)
 
   shares = amounts_by_satellite(schedule.shares, unit)
   lengths = booking_lengths(schedule.bookings, shares)
@@ -149,7 +152,7 @@ pub fn ScheduleAmounts.of(schedule: Schedule, unit: Unit) -> ScheduleAmounts {
 
 fn amounts_by_satellite(shares: Map<Text, Share>, unit: Unit) -> Map<Text, ShareAmounts> {
   claim result.size == shares.size
-  claim every name, share in shares { result.get(name) == ShareAmounts.of(share, unit) }
+  claim every name, share in shares { result.has(name) and result[name].stand_for(share, unit) }
 
   var amounts = Map<Text, ShareAmounts>()
   amounts.reserve(shares.size)
@@ -157,7 +160,7 @@ fn amounts_by_satellite(shares: Map<Text, Share>, unit: Unit) -> Map<Text, Share
     invariant amounts.size + _rest.size() == shares.size
     invariant every done, _ in amounts { not _rest.has(done) }
     invariant every done, own in shares {
-      _rest.has(done) or amounts.get(done) == ShareAmounts.of(own, unit)
+      _rest.has(done) or (amounts.has(done) and amounts[done].stand_for(own, unit))
     }
 
     amounts[name] = ShareAmounts.of(share, unit)
@@ -179,10 +182,11 @@ fn booking_lengths(bookings: [Booking], shares: Map<Text, ShareAmounts>) -> List
     shares[booking.satellite].booked.lengths.get(place_of(bookings, at)) == result[at]
   }
 
-  var lengths = List<Int>(), dealt = Map<Str, Int>()
+  var lengths = List<Int>(), dealt = List.filled(shares.size, 0)
+  lengths.reserve(bookings.size)
   for at, booking in bookings {
-    invariant every name: Text {
-      (dealt.get(name) else 0) == spans_of(bookings[..at], name).size
+    invariant dealt.size == shares.size and every position, count in dealt {
+      count == spans_of(bookings[..at], shares.key_at(position)).size
     }
 
     invariant lengths.size == at
@@ -191,10 +195,10 @@ fn booking_lengths(bookings: [Booking], shares: Map<Text, ShareAmounts>) -> List
     }
 
     proof is_in_its_place(bookings, at)
-    edit count = dealt.get_or_insert(booking.satellite, 0)
-    prove count == place_of(bookings, at)
-    lengths.push(shares[booking.satellite].booked.lengths[count])
-    count += 1
+    position = shares.position(booking.satellite) else never
+    prove dealt[position] == place_of(bookings, at)
+    lengths.push(shares.value_at(position).booked.lengths[dealt[position]])
+    dealt[position] += 1
   }
 
   lengths
@@ -202,14 +206,49 @@ fn booking_lengths(bookings: [Booking], shares: Map<Text, ShareAmounts>) -> List
 
 // ## The terms of the claims
 
+// Whether these are the coverage's seconds, rounded as the top of this file says.
+pub spec fn Amounts.stand_for(self, coverage: Coverage, unit: Unit) -> Bool {
+  @total == unit.nearest(coverage.total)
+    and are_rounded_days(@days, coverage, unit)
+    and are_rounded_lengths(@lengths, coverage, unit)
+    and days_add_up_to_passes(@days, @lengths, coverage)
+    and are_rounded_by_group(@days, @lengths, coverage, unit)
+}
+
+// Whether `visible` is the nearest amount, and the other two parts make up what isn't booked.
+pub spec fn ShareAmounts.stand_for(self, share: Share, unit: Unit) -> Bool {
+  @booked.stand_for(share.booked, unit)
+    and @visible == unit.nearest(share.visible)
+    and unit.are_parts(
+      [@unusable, @displaced],
+      [share.unusable, share.displaced],
+      @visible - @booked.total,
+    )
+}
+
+// Whether each satellite has its own share's amounts, and each booking has the length that was
+// rounded together with its satellite's days.
+pub spec fn ScheduleAmounts.stand_for(self, schedule: Schedule, unit: Unit) -> Bool {
+  @shares.size == schedule.shares.size
+    and @lengths.size == schedule.bookings.size
+    and (every at, booking in schedule.bookings {
+      unit.is_near(@lengths[at], booking.span.end - booking.span.start)
+    })
+    and every name, share in schedule.shares {
+      @shares.has(name)
+        and @shares[name].stand_for(share, unit)
+        and lengths_for(name, schedule.bookings, @lengths) == @shares[name].booked.lengths
+    }
+}
+
 // Whether the amounts stand for the seconds on each day, and add up to the week's nearest amount.
-pub spec fn are_rounded_days(amounts: [Int], coverage: Coverage, unit: Unit) -> Bool {
+spec fn are_rounded_days(amounts: [Int], coverage: Coverage, unit: Unit) -> Bool {
   are_within_a_unit(amounts, daily_seconds(coverage), unit)
     and amounts.sum() == unit.nearest(coverage.total)
 }
 
 // Whether the amounts stand for the passes, and add up to the week's nearest amount.
-pub spec fn are_rounded_lengths(amounts: [Int], coverage: Coverage, unit: Unit) -> Bool {
+spec fn are_rounded_lengths(amounts: [Int], coverage: Coverage, unit: Unit) -> Bool {
   are_within_a_unit(amounts, pass_seconds(coverage), unit)
     and amounts.sum() == unit.nearest(coverage.total)
 }
@@ -225,25 +264,32 @@ pub spec fn days_add_up_to_passes(days: [Int], lengths: [Int], coverage: Coverag
 // Whether each step moves no more amounts from their nearest than its sum needs: the groups in the
 // week, the days in each group, and the passes in each group.
 spec fn are_rounded_by_group(days: [Int], lengths: [Int], coverage: Coverage, unit: Unit) -> Bool {
-  day_edges = uncrossed_midnights(coverage)
-  pass_edges = day_edges.map(day => passes_before(coverage, day))
+  groups = groups_between(uncrossed_midnights(coverage), coverage)
   daily = daily_seconds(coverage)
-  groups = sums_between(days, day_edges)
-  unit.are_parts(groups, sums_between(daily, day_edges), unit.nearest(coverage.total))
-    and are_parts_of_groups(days, daily, day_edges, groups, unit)
-    and are_parts_of_groups(lengths, pass_seconds(coverage), pass_edges, groups, unit)
+  totals = sums_of(days, day_runs(groups))
+  unit.are_parts(totals, sums_of(daily, day_runs(groups)), unit.nearest(coverage.total))
+    and are_parts_of_runs(days, daily, day_runs(groups), totals, unit)
+    and are_parts_of_runs(lengths, pass_seconds(coverage), pass_runs(groups), totals, unit)
 }
 
-spec fn are_parts_of_groups(
+// Whether the amounts in each run are its parts, rounded to add up to that run's total.
+spec fn are_parts_of_runs(
   amounts: [Int],
   parts: [Int],
-  edges: [Int],
+  runs: [Run],
   totals: [Int],
   unit: Unit,
 ) -> Bool {
-  every at, total in totals {
-    unit.are_parts(group_of(amounts, edges, at), group_of(parts, edges, at), total)
+  runs.size == totals.size and every at, run in runs {
+    unit.are_parts(run.items_in(amounts), run.items_in(parts), totals[at])
   }
+}
+
+// Whether the runs divide up the parts, and each one's total is less than a unit from its seconds.
+spec fn can_round(parts: [Int], runs: [Run], totals: [Int], unit: Unit) -> Bool {
+  are_end_to_end(runs, parts.size)
+    and (every part in parts { part >= 0 })
+    and are_within_a_unit(totals, sums_of(parts, runs), unit)
 }
 
 spec fn are_within_a_unit(amounts: [Int], parts: [Int], unit: Unit) -> Bool {
@@ -276,25 +322,35 @@ spec fn uncrossed_midnights(coverage: Coverage) -> [Int] {
   range_list(0, 8).filter(days => not is_crossed(coverage, days))
 }
 
-// Whether the edges rise from 0 to `size`.
-spec fn are_edges(edges: [Int], size: Int) -> Bool {
-  edges.first() == 0 and edges.last() == size and every j in 0..edges.size {
-    0 <= edges[j] <= size and every i in 0..j { edges[i] <= edges[j] }
+// The groups from each of these midnights to the next.
+spec fn groups_between(midnights: [Int], coverage: Coverage) -> [Group] {
+  range_list(0, midnights.size - 1).map(at => Group {
+    days: Run { start: midnights[at], end: midnights[at + 1] },
+    passes: Run {
+      start: passes_before(coverage, midnights[at]),
+      end: passes_before(coverage, midnights[at + 1]),
+    },
+  })
+}
+
+spec fn day_runs(groups: [Group]) -> [Run] { groups.map(group => group.days) }
+
+spec fn pass_runs(groups: [Group]) -> [Run] { groups.map(group => group.passes) }
+
+// Whether the runs follow one another from 0 to `size`, with no gap and no overlap.
+spec fn are_end_to_end(runs: [Run], size: Int) -> Bool {
+  runs.first()?.start == 0 and runs.last()?.end == size and every j, run in runs {
+    0 <= run.start <= run.end <= size
+      and (j == 0 or runs[j - 1].end == run.start)
+      and every i in 0..j { runs[i].end <= run.start }
   }
 }
 
-// The parts from the edge at this position to the next.
-spec fn group_of(parts: [Int], edges: [Int], at: Int) -> [Int] {
-  if 0 <= at < edges.size - 1 and 0 <= edges[at] <= edges[at + 1] <= parts.size {
-    parts[edges[at]..edges[at + 1]]
-  } else {
-    []
-  }
+spec fn Run.items_in(self, list: [Int]) -> [Int] {
+  if 0 <= @start <= @end <= list.size { list[@start..@end] } else { [] }
 }
 
-spec fn sums_between(parts: [Int], edges: [Int]) -> [Int] {
-  range_list(0, edges.size - 1).map(at => group_of(parts, edges, at).sum())
-}
+spec fn sums_of(parts: [Int], runs: [Run]) -> [Int] { runs.map(run => run.items_in(parts).sum()) }
 
 // Those of the lengths that are at the positions of the satellite's bookings.
 pub spec fn lengths_for(satellite: Str, bookings: [Booking], lengths: [Int]) -> [Int] {

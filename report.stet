@@ -53,7 +53,7 @@ pub fn render_schedule(week: Week, schedule: Schedule, unit: Unit = :seconds) ->
     Booked {unit.name}, {dates_of(week)} (UTC)
     {format_totals(shares_table(week, amounts.shares))}
     Bookings ({total} {if total == 1 { unit.singular } else { unit.name }} in all)
-    {format_spans(bookings_table(schedule, amounts.lengths, unit))}
+    {format_spans(bookings_table(schedule, amounts, unit))}
     """
 }
 
@@ -80,7 +80,7 @@ pub proof fn days_agree_with_bookings(schedule: Schedule, name: Text, unit: Unit
 }
 
 // **A share's row shows its seconds, and adds up as it's printed.**
-proof fn share_rows_add_up(name: Str, share: Share, unit: Unit) {
+pub proof fn share_rows_add_up(name: Str, share: Share, unit: Unit) {
   spec row = share_row(name, ShareAmounts.of(share, unit))
   claim row.size == 12 and shows_days(row, share.booked.week, name, share.booked.passes, unit)
   claim shows_amount(row[9], share.unusable, unit) and shows_amount(row[10], share.displaced, unit)
@@ -129,14 +129,16 @@ fn by_name<T>(satellites: Map<Text, T>) -> List<Named<T>> {
 }
 
 fn Satellite.of(name: Str, coverage: Coverage, unit: Unit) -> Satellite {
-  claim result.name == name and identical(result.coverage, coverage) and result.is_in(unit)
+  claim result.name == name
+    and identical(result.coverage, coverage)
+    and result.amounts.stand_for(coverage, unit)
 
   Satellite { name, coverage, amounts: Amounts.of(coverage, unit) }
 }
 
 fn totals_table(week: Week, satellites: [Satellite], minimum: Int, unit: Unit) -> List<List<Text>> {
   proved require every satellite in satellites {
-    satellite.coverage.week == week and satellite.is_in(unit)
+    satellite.coverage.week == week and satellite.amounts.stand_for(satellite.coverage, unit)
   }
 
   // **The numbers that an operator bills from are the seconds that count.**
@@ -176,7 +178,7 @@ fn days_header(week: Week, last_headings: List<Text>) -> List<Text> {
 }
 
 fn totals_row(satellite: Satellite, minimum: Int, unit: Unit) -> List<Text> {
-  proved require satellite.is_in(unit)
+  proved require satellite.amounts.stand_for(satellite.coverage, unit)
   claim is_totals_row(result, satellite.coverage.week, satellite, minimum, unit)
   claim days_in(result) == satellite.amounts.days
 
@@ -193,7 +195,10 @@ fn days_row(name: Str, amounts: Amounts) -> List<Text> {
   claim every day, amount in amounts.days { shows(result[1 + day], amount) }
   claim days_in(result) == amounts.days
 
-  var row: List<Text> = [name]
+  // A row of totals has up to 12 cells, and to grow to that would leave it with room for 16.
+  var row = List<Text>()
+  row.reserve_exact(12)
+  row.push(name)
   for day, amount in amounts.days {
     invariant row.size == 1 + day and row[0] == name
     invariant every done in 0..day { shows(row[1 + done], amounts.days[done]) }
@@ -207,7 +212,9 @@ fn days_row(name: Str, amounts: Amounts) -> List<Text> {
 }
 
 fn passes_table(satellites: [Satellite], minimum: Int, unit: Unit) -> List<List<Text>> {
-  proved require every satellite in satellites { satellite.is_in(unit) }
+  proved require every satellite in satellites {
+    satellite.amounts.stand_for(satellite.coverage, unit)
+  }
 
   // **Each merged pass has one row, under its own satellite's name.**
   claim result.size > 0
@@ -259,22 +266,23 @@ fn share_row(name: Str, share: ShareAmounts) -> List<Text> {
     and shows(result[11], share.visible)
 
   var row = days_row(name, share.booked)
-  row.append(["{share.unusable}", "{share.displaced}", "{share.visible}"])
+  row.push("{share.unusable}")
+  row.push("{share.displaced}")
+  row.push("{share.visible}")
   row
 }
 
-fn bookings_table(schedule: Schedule, lengths: [Int], unit: Unit) -> List<List<Text>> {
-  proved require lengths.size == schedule.bookings.size
-  proved require lengths == ScheduleAmounts.of(schedule, unit).lengths
+fn bookings_table(schedule: Schedule, amounts: ScheduleAmounts, unit: Unit) -> List<List<Text>> {
+  proved require amounts.stand_for(schedule, unit)
 
   // **Each booking has one row.**
   claim result.size == 1 + schedule.bookings.size
   claim every at, booking in schedule.bookings {
-    result[1 + at] == booking_row(booking, lengths[at])
+    result[1 + at] == booking_row(booking, amounts.lengths[at])
   }
 
   var rows: List<List<Text>> = [["satellite", "from", "to", unit.name]]
-  for at, booking in schedule.bookings { rows.push(booking_row(booking, lengths[at])) }
+  for at, booking in schedule.bookings { rows.push(booking_row(booking, amounts.lengths[at])) }
   rows
 }
 
@@ -312,9 +320,6 @@ fn timestamp(second: Int) -> Text {
 }
 
 // ## What the cells say, for the claims
-
-// Whether the satellite's amounts are those of its coverage, in this unit.
-spec fn Satellite.is_in(self, unit: Unit) -> Bool { @amounts == Amounts.of(@coverage, unit) }
 
 // Whether the cell reads as this number.
 spec fn shows(cell: Str, number: Int) -> Bool { parsed_int(cell) == number }

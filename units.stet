@@ -21,16 +21,16 @@ internal fn Unit.round(self, seconds: i128) -> i128 {
   }
 }
 
-// Rounds each part's seconds up or down, so that the amounts add up to `total`. They're the nearest
-// amounts whenever those do.
-internal fn Unit.round_parts(self, take parts: List<Int>, total: i128) -> List<Int> {
+// Rounds each part's seconds up or down in place, so that the amounts add up to `total`. They're
+// the nearest amounts whenever those do.
+internal fn Unit.round_parts(self, edit parts: [Int], total: i128) {
   proved require every part in parts { part >= 0 }
   proved require @is_near(total, parts.sum())
-  claim @are_parts(result, old parts, total)
+  claim @are_parts(parts, old parts, total)
 
   match self {
-    :seconds => parts
-    :minutes => share_minutes(parts, total)
+    :seconds => {}
+    :minutes => parts.copy_from(share_minutes(parts, total))
   }
 }
 

@@ -1,6 +1,8 @@
 // Rounds the parts to the nearest minute of their sum.
-fn minutes_of(parts: List<Int>) -> List<Int> {
-  Unit.minutes.round_parts(parts, Unit.minutes.round(parts.sum()))
+fn minutes_of(take parts: List<Int>) -> List<Int> {
+  total = Unit.minutes.round(parts.sum())
+  Unit.minutes.round_parts(edit parts, total)
+  parts
 }
 
 test "half a minute goes up" {
@@ -10,7 +12,9 @@ test "half a minute goes up" {
 
 test "seconds are left as they are" {
   expect Unit.seconds.round(89) == 89
-  expect Unit.seconds.round_parts([90, 0, 29], 119) == [90, 0, 29]
+  var parts = [90, 0, 29]
+  Unit.seconds.round_parts(edit parts, 119)
+  expect parts == [90, 0, 29]
 }
 
 test "parts get their nearest minutes if those add up" {

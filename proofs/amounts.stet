@@ -57,28 +57,114 @@ proof fn earlier_passes_come_first(passes: [Span], second: Int) {
   if passes.size > 0 { earlier_passes_come_first(passes[..passes.size - 1], second) }
 }
 
-proof fn midnights_are_edges(coverage: Coverage, day_edges: [Int], pass_edges: [Int]) {
-  require day_edges == uncrossed_midnights(coverage)
-  require pass_edges == day_edges.map(day => passes_before(coverage, day))
-  claim are_edges(day_edges, 7) and are_edges(pass_edges, coverage.passes.spans.size)
+proof fn groups_divide_the_week(groups: [Group], coverage: Coverage) {
+  require groups == groups_between(uncrossed_midnights(coverage), coverage)
+  claim are_end_to_end(day_runs(groups), 7)
+    and are_end_to_end(pass_runs(groups), coverage.passes.spans.size)
 
   prove not is_crossed(coverage, 0) and not is_crossed(coverage, 7)
   prove passes_before(coverage, 0) == 0 and passes_before(coverage, 7) == coverage.passes.spans.size
-  prove are_edges(day_edges, 7)
-}
 
-proof fn sums_add_up(parts: [Int], edges: [Int], count: Int) {
-  require are_edges(edges, parts.size), 0 <= count < edges.size
-  claim sums_between(parts, edges)[..count].sum() == parts[..edges[count]].sum()
-
-  if count > 0 { sums_add_up(parts, edges, count - 1) }
-}
-
-proof fn same_sums(days: [Int], day_edges: [Int], passes: [Int], pass_edges: [Int]) {
-  require are_edges(day_edges, days.size), are_edges(pass_edges, passes.size)
-  require day_edges.size == pass_edges.size
-  require every at, edge in day_edges { days[..edge].sum() == passes[..pass_edges[at]].sum() }
-  claim every at in 0..day_edges.size - 1 {
-    group_of(days, day_edges, at).sum() == group_of(passes, pass_edges, at).sum()
+  midnights = uncrossed_midnights(coverage)
+  prove midnights.first() == 0 and midnights.last() == 7
+  prove every j in 0..midnights.size {
+    every i in 0..=j { 0 <= midnights[i] <= midnights[j] <= 7 }
   }
+
+  counts = midnights.map(day => passes_before(coverage, day))
+  prove every j in 0..counts.size {
+    every i in 0..=j { counts[i] <= counts[j] }
+  }
+
+  runs_between_are_end_to_end(day_runs(groups), midnights, 7)
+  runs_between_are_end_to_end(pass_runs(groups), counts, coverage.passes.spans.size)
+}
+
+proof fn runs_between_are_end_to_end(runs: [Run], bounds: [Int], size: Int) {
+  require runs.size > 0, bounds.size == runs.size + 1, bounds.first() == 0, bounds.last() == size
+  require every j in 0..bounds.size {
+    every i in 0..=j { bounds[i] <= bounds[j] }
+  }
+
+  require every at, run in runs { run.start == bounds[at] and run.end == bounds[at + 1] }
+  claim are_end_to_end(runs, size)
+}
+
+proof fn sums_add_up(parts: [Int], runs: [Run], count: Int) {
+  require are_end_to_end(runs, parts.size), 0 < count <= runs.size
+  claim sums_of(parts, runs)[..count].sum() == parts[..runs[count - 1].end].sum()
+
+  if count > 1 { sums_add_up(parts, runs, count - 1) }
+}
+
+proof fn same_sums(groups: [Group], coverage: Coverage, daily: [Int], seconds: [Int]) {
+  require groups == groups_between(uncrossed_midnights(coverage), coverage)
+  require are_end_to_end(day_runs(groups), daily.size),
+    are_end_to_end(pass_runs(groups), seconds.size)
+  require days_add_up_to_passes(daily, seconds, coverage)
+  claim sums_of(daily, day_runs(groups)) == sums_of(seconds, pass_runs(groups))
+
+  prove every group in groups {
+    daily[..group.days.start].sum() == seconds[..group.passes.start].sum()
+      and daily[..group.days.end].sum() == seconds[..group.passes.end].sum()
+  }
+}
+
+// Whether the first `count` runs have been rounded, and the others are still in seconds.
+spec fn is_rounded_up_to(
+  count: Int,
+  amounts: [Int],
+  parts: [Int],
+  runs: [Run],
+  totals: [Int],
+  unit: Unit,
+) -> Bool {
+  runs.size == totals.size and every at, run in runs {
+    if at < count {
+      unit.are_parts(run.items_in(amounts), run.items_in(parts), totals[at])
+    } else {
+      run.items_in(amounts) == run.items_in(parts)
+    }
+  }
+}
+
+proof fn rounded_runs_add_up(
+  amounts: [Int],
+  parts: [Int],
+  runs: [Run],
+  totals: [Int],
+  unit: Unit,
+  count: Int,
+) {
+  require are_end_to_end(runs, parts.size), amounts.size == parts.size, 0 < count <= runs.size
+  require are_parts_of_runs(amounts, parts, runs, totals, unit)
+  claim sums_of(amounts, runs) == totals
+  claim every at in 0..runs[count - 1].end { unit.is_near(amounts[at], parts[at]) }
+  claim every at in 0..count { amounts[..runs[at].end].sum() == totals[..at + 1].sum() }
+
+  sums_add_up(amounts, runs, count)
+  if count > 1 {
+    rounded_runs_add_up(amounts, parts, runs, totals, unit, count - 1)
+  }
+}
+
+// Each midnight that no pass crosses starts the week or ends a group.
+proof fn groups_agree(days: [Int], lengths: [Int], groups: [Group], coverage: Coverage) {
+  require groups == groups_between(uncrossed_midnights(coverage), coverage)
+  require days.size == 7, lengths.size == coverage.passes.spans.size
+  require are_end_to_end(day_runs(groups), 7), are_end_to_end(pass_runs(groups), lengths.size)
+  require every group in groups {
+    days[..group.days.end].sum() == lengths[..group.passes.end].sum()
+  }
+
+  claim days_add_up_to_passes(days, lengths, coverage)
+
+  midnights = uncrossed_midnights(coverage)
+  prove every at, day in midnights {
+    days[..day].sum() == lengths[..passes_before(coverage, day)].sum()
+  } by {
+    if at > 0 { prove groups[at - 1].days.end == day } else { prove groups[0].days.start == day }
+  }
+
+  prove every day in 0..=7 { is_crossed(coverage, day) or midnights.has(day) }
 }
