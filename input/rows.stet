@@ -7,21 +7,17 @@ const line_ends = ascii_set("\r\n")
 
 // A file whose header has been accepted, and that's read a row at a time. A check that every file
 // needs belongs in `open` or `next_row`, and its claim in `is_unambiguous`.
-type Sheet<n> { reader: csv.Reader, width: Size, columns: [Column; n] }
+type Sheet { reader: csv.Reader, width: Size }
 
 type Column { name: Text, at: Size }
 
 // Reads the header, and finds the columns with these names, in this order.
-fn Sheet.open(text: Str, names: [Str; n]) -> Sheet<n> {
+fn Sheet.open<n>(text: Str, names: [Str; n]) -> (Sheet, [Column; n]) {
   proved require n > 0
   spec rows = rows_of(text)
-  claim if succeeds {
-    result.has_read(rows, 0) and has_plain_header(rows[0], names)
-  }
-
-  claim if succeeds {
-    every at, column in result.columns {
-      column.at < result.width and is_called(rows[0][column.at], names[at])
+  claim if succeeds and result is (sheet, columns) {
+    sheet.has_read(rows, 0) and has_plain_header(rows[0], names) and every at, column in columns {
+      column.at < sheet.width and is_called(rows[0][column.at], names[at])
     }
   }
 
@@ -31,7 +27,7 @@ fn Sheet.open(text: Str, names: [Str; n]) -> Sheet<n> {
   _ = read_one_line(edit reader)
   columns = arrays.map(names, name => find_column(reader, name))
   check_no_number_heading(reader)
-  Sheet { width: reader.row.size, reader, columns }
+  (Sheet { width: reader.row.size, reader }, columns)
 }
 
 // Moves to the next row, which has to have a cell for each heading, or returns false if none is
