@@ -2,10 +2,13 @@
 import csv
 import server/scenarios { CommandResult, run_command, write_file }
 import ./model { Day, Row, Scale }
+import ./runs {
+  Files, amounts_in, file_of, lines_of, passes_file, refusal, rows_of, run_booking, run_files,
+  run_tally, run_with_outage_file, this_week, usual_limits, usual_pass,
+}
 
 const example_passes: [u8] = embed "../../example/passes.csv"
 const example_outages: [u8] = embed "../../example/outages.csv"
-const this_week: Str = "--week 2027-01-04 --minimum 120"
 
 fn with_tool(scene: fn()) {
   scenarios.run(main, autostart: false, () => {
@@ -13,10 +16,6 @@ fn with_tool(scene: fn()) {
     write_file("outages", example_outages)
     scene()
   })
-}
-
-fn refusal(message: Str) -> CommandResult {
-  CommandResult { exit_code: 2, stderr: "tally: {message}\n" }
 }
 
 test "the example has an early pass, an overlap, a midnight and an outage" with scenarios {
@@ -60,15 +59,15 @@ test "a pass over a leap day's midnights is billed to each date" with scenarios 
 
     """
   with_tool(() => {
-    write_file("leap", "satellite,rise,set\nISS,1835395100,1835481650\n")
-    expect run_command("leap --week 2028-02-26 --minimum 60") == CommandResult { stdout: tables }
+    files = Files { passes: passes_file("ISS,1835395100,1835481650") }
+    expect run_files(files, "--week 2028-02-26 --minimum 60") == CommandResult { stdout: tables }
   })
 }
 
 test "names are compared exactly but for their ends, and listed by their bytes" with scenarios {
   with_tool(() => {
-    write_file("names", "satellite,rise,set\niss,0,1\n ISS\u{a0},0,20\nZ,0,3\nISS,10,40\n")
-    rows = run_command("names --week 1970-01-01 --minimum 0").stdout.lines()[2..6]
+    files = Files { passes: passes_file("iss,0,1; ISS\u{a0},0,20;Z,0,3;ISS,10,40") }
+    rows = run_files(files, "--week 1970-01-01 --minimum 0").stdout.lines()[2..6]
     expect rows.map(row => row.words().list().first_items(2).join(" "))
       == ["ISS 40", "Z 3", "iss 1", ""]
   })
@@ -76,17 +75,15 @@ test "names are compared exactly but for their ends, and listed by their bytes" 
 
 test "an invisible mark doesn't get a satellite's seconds counted twice" with scenarios {
   with_tool(() => {
-    write_file("pasted", "satellite,rise,set\nISS,0,600\nISS\u{200e},0,600\n")
-    expect run_command("pasted --week 1970-01-01 --minimum 0")
-      == refusal("pasted: line 3: the name looks like the one on line 2, but its characters differ")
+    expect run_tally("{usual_pass};A\u{200e},1799056800,1799057400")
+      == refusal("passes: line 3: the name looks like the one on line 2, but its characters differ")
   })
 }
 
 test "a name that's only an invisible mark is blank" with scenarios {
   with_tool(() => {
-    write_file("pasted", "satellite,rise,set\n\u{200e},0,600\n")
-    expect run_command("pasted --week 1970-01-01 --minimum 0")
-      == refusal("pasted: line 2: the satellite has no name")
+    expect run_tally("\u{200e},1799056800,1799057400")
+      == refusal("passes: line 2: the satellite has no name")
   })
 }
 
@@ -100,7 +97,7 @@ test "an annotation mark or a blank Braille cell makes no second satellite" with
   )
 
   with_tool(() => {
-    expect run_tally("{first},1799056800,1799057400;{second},1799056800,1799057400", "")
+    expect run_tally("{first},1799056800,1799057400;{second},1799056800,1799057400")
       == refusal("passes: line 3: the name looks like the one on line 2, but its characters differ")
   })
 }
@@ -108,7 +105,7 @@ test "an annotation mark or a blank Braille cell makes no second satellite" with
 test "a name that's only an annotation mark or a blank Braille cell is blank" with scenarios {
   name = each("\u{fff9}", "\u{2800}")
   with_tool(() => {
-    expect run_tally("{name},1799056800,1799057400", "")
+    expect run_tally("{name},1799056800,1799057400")
       == refusal("passes: line 2: the satellite has no name")
   })
 }
@@ -116,7 +113,7 @@ test "a name that's only an annotation mark or a blank Braille cell is blank" wi
 test "names with and without a space are two satellites" with scenarios {
   passes = "NOAA 19,1799056800,1799057400;NOAA19,1799056800,1799057400"
   with_tool(() => {
-    expect rows_of(run_tally(passes, ""))[..2]
+    expect rows_of(run_tally(passes))[..2]
       == ["NOAA 19 600 0 0 0 0 0 0 600 1 0", "NOAA19 600 0 0 0 0 0 0 600 1 0"]
   })
 }
@@ -129,16 +126,16 @@ test "a tab in place of a name's space doesn't get its seconds counted twice" wi
   name = "NOAA{each("\t", "\u{b}", "\u{c}", "\u{85}", "\u{2028}", "\u{2029}")}19"
   (plain, odd) = ("NOAA 19,1799056800,1799057400", "{name},1799056800,1799057400")
   with_tool(() => {
-    expect run_tally("{plain};{odd}", "") == control_in_name("passes", 3)
-    expect run_tally(odd, "") == control_in_name("passes", 2)
-    expect run_booking(plain, "NOAA 19,1;{name},2") == control_in_name("ranks", 3)
+    expect run_tally("{plain};{odd}") == control_in_name("passes", 3)
+    expect run_tally(odd) == control_in_name("passes", 2)
+    expect run_booking(plain, "NOAA 19,1;{name},2") == control_in_name("priorities", 3)
   })
 }
 
 test "tabs at a name's ends are dropped" with scenarios {
   passes = "NOAA 19,1799056800,1799057400;\tNOAA 19\t,1799057100,1799057700"
   with_tool(() => {
-    expect rows_of(run_tally(passes, ""))[..2]
+    expect rows_of(run_tally(passes))[..2]
       == ["NOAA 19 900 0 0 0 0 0 0 900 1 0", "Merged passes (SHORT is under 120 seconds)"]
   })
 }
@@ -169,15 +166,6 @@ test "outages that can't all be read aren't taken for fewer" with scenarios {
   })
 }
 
-// Monday, from 10:00 to 10:10.
-const monday_pass: Str = "satellite,rise,set\nISS,1799056800,1799057400\n"
-
-fn run_with_outages(outages: Str) -> CommandResult {
-  write_file("monday", monday_pass)
-  write_file("down", outages)
-  run_command("monday {this_week} --outages down")
-}
-
 fn late_time(file: Str, column: Str) -> CommandResult {
   hint = "times are seconds, and this one may be milliseconds"
   refusal("{file}: {column}: is after the year 9999 ({hint}), on line 2")
@@ -185,36 +173,33 @@ fn late_time(file: Str, column: Str) -> CommandResult {
 
 test "outages in milliseconds are refused, and not ignored" with scenarios {
   with_tool(() => {
-    expect run_with_outages("start,end\n1799056900000,1799057200000\n")
-      == late_time("down", "start")
+    expect run_with_outage_file("start,end\n1799056900000,1799057200000\n")
+      == late_time("outages", "start")
   })
 }
 
 test "a pass with one time in milliseconds is refused for that time" with scenarios {
   (row, column) =
     each(("ISS,1799056800,1799057400000", "set"), ("ISS,1799056800000,1799057400", "rise"))
-  with_tool(() => {
-    write_file("mixed", "satellite,rise,set\n{row}\n")
-    expect run_command("mixed {this_week}") == late_time("mixed", column)
-  })
+  with_tool(() => { expect run_tally(row) == late_time("passes", column) })
 }
 
 test "an outage with no end yet may last until the year 9999 ends, and no longer" with scenarios {
   tables = """
     Visible seconds, 2027-01-04 to 2027-01-10 (UTC)
     satellite  Mon 04  Tue 05  Wed 06  Thu 07  Fri 08  Sat 09  Sun 10  total  passes  short
-    ISS           100       0       0       0       0       0       0    100       1      1
+    A             100       0       0       0       0       0       0    100       1      1
 
     Merged passes (SHORT is under 120 seconds)
     satellite  from                  to                    seconds
-    ISS        2027-01-04T10:00:00Z  2027-01-04T10:01:40Z      100  SHORT
+    A          2027-01-04T10:00:00Z  2027-01-04T10:01:40Z      100  SHORT
 
     """
   with_tool(() => {
-    expect run_with_outages("start,end\n1799056900,253402300799\n")
+    expect run_with_outage_file("start,end\n1799056900,253402300799\n")
       == CommandResult { stdout: tables }
     for end in ["253402300800", "253402300800.0"] {
-      expect run_with_outages("start,end\n1799056900,{end}\n") == late_time("down", "end")
+      expect run_with_outage_file("start,end\n1799056900,{end}\n") == late_time("outages", "end")
     }
   })
 }
@@ -227,8 +212,8 @@ fn broken_cell(file: Str, line: Int) -> CommandResult {
 test "ditto marks can't swallow an unfinished outage" with scenarios {
   unfinished = each("1799056900", "unknown,unknown")
   with_tool(() => {
-    expect run_with_outages("start,end,note\n1799020800,1799020860,\"\n{unfinished},\"\n")
-      == broken_cell("down", 2)
+    expect run_with_outage_file("start,end,note\n1799020800,1799020860,\"\n{unfinished},\"\n")
+      == broken_cell("outages", 2)
   })
 }
 
@@ -243,7 +228,7 @@ test "an honest note of two lines is refused too, by the line where its row begi
 
   with_tool(() => {
     for line_end in ["\n", "\r\n"] {
-      expect run_with_outages(lines.join(line_end)) == broken_cell("down", 3)
+      expect run_with_outage_file(lines.join(line_end)) == broken_cell("outages", 3)
     }
   })
 }
@@ -252,42 +237,42 @@ test "a quoted note on one line is read, though the file has no last line break"
   tables = """
     Visible seconds, 2027-01-04 to 2027-01-10 (UTC)
     satellite  Mon 04  Tue 05  Wed 06  Thu 07  Fri 08  Sat 09  Sun 10  total  passes  short
-    ISS           300       0       0       0       0       0       0    300       2      1
+    A             300       0       0       0       0       0       0    300       2      1
 
     Merged passes (SHORT is under 120 seconds)
     satellite  from                  to                    seconds
-    ISS        2027-01-04T10:00:00Z  2027-01-04T10:01:40Z      100  SHORT
-    ISS        2027-01-04T10:06:40Z  2027-01-04T10:10:00Z      200
+    A          2027-01-04T10:00:00Z  2027-01-04T10:01:40Z      100  SHORT
+    A          2027-01-04T10:06:40Z  2027-01-04T10:10:00Z      200
 
     """
   row = `1799056900,1799057200,"bolts 1, 2, 3 for the 12"" dish"`
   with_tool(() => {
-    expect run_with_outages("start,end,note\r\n{row}") == CommandResult { stdout: tables }
+    expect run_with_outage_file("start,end,note\r\n{row}") == CommandResult { stdout: tables }
   })
 }
 
 test "a second end is refused, though another column follows it" with scenarios {
   with_tool(() => {
-    expect run_with_outages("start,end,end,note\n1799056900,1799057000,1799057200,overran\n")
-      == refusal("down: {csv.ParseError { line: 1, kind: :duplicate_column }}")
+    expect run_with_outage_file("start,end,end,note\n1799056900,1799057000,1799057200,overran\n")
+      == refusal("outages: {csv.ParseError { line: 1, kind: :duplicate_column }}")
   })
 }
 
 test "a second end is refused, though a character that doesn't show hides it" with scenarios {
   header = each("start,end,end\u{a0}", "start,end,end\u{200b}", "start,E\u{200b}ND,end")
   with_tool(() => {
-    expect run_with_outages("{header}\n1799056900,1799057000,1799057200\n")
-      == refusal("down: {csv.ParseError { line: 1, kind: :duplicate_column }}")
+    expect run_with_outage_file("{header}\n1799056900,1799057000,1799057200\n")
+      == refusal("outages: {csv.ParseError { line: 1, kind: :duplicate_column }}")
   })
 }
 
 test "a heading that's only like end doesn't supply it, and a longer one is ignored"
     with scenarios {
   with_tool(() => {
-    expect run_with_outages("start,end\u{a0}\n1799056900,1799057000\n")
-      == refusal("down: line 1: the header has no column called end")
-    expect totals_with("start,end,end 2\n1799056900,1799057000,1799057200\n")
-      == "ISS 500 0 0 0 0 0 0 500 2 1"
+    expect run_with_outage_file("start,end\u{a0}\n1799056900,1799057000\n")
+      == refusal("outages: line 1: the header has no column called end")
+    expect rows_of(run_with_outage_file("start,end,end 2\n1799056900,1799057000,1799057200\n"))[0]
+      == "A 500 0 0 0 0 0 0 500 2 1"
   })
 }
 
@@ -296,34 +281,32 @@ fn number_in_header(file: Str, line: Int = 1) -> CommandResult {
   refusal("{file}: line {line}: a heading is a whole number, so {advice}")
 }
 
-// Returns the row of totals that `run_with_outages` prints.
-fn totals_with(outages: Str) -> Text { rows_of(run_with_outages(outages))[0] }
-
 test "a row that's appended to a header with no line break doesn't vanish" with scenarios {
   with_tool(() => {
-    expect run_with_outages("start,end,note1799056900,1799057200,repair")
-      == number_in_header("down")
+    expect run_with_outage_file("start,end,note1799056900,1799057200,repair")
+      == number_in_header("outages")
 
-    write_file("joined", "satellite,rise,set,noteA,1799056800,1799057400,ok")
-    expect run_command("joined {this_week}") == number_in_header("joined")
+    expect run_files(Files { passes: "satellite,rise,set,noteA,1799056800,1799057400,ok" })
+      == number_in_header("passes")
   })
 }
 
 test "an honest heading that's a whole number is refused too" with scenarios {
   heading = each("2027", "+50.0")
   with_tool(() => {
-    expect run_with_outages("start,end,{heading}\n") == number_in_header("down")
+    expect run_with_outage_file("start,end,{heading}\n") == number_in_header("outages")
   })
 }
 
 test "a heading may hold a number, and a missing column is reported first" with scenarios {
   with_tool(() => {
     for line_end in ["", "\n"] {
-      expect totals_with("start,end,note 2{line_end}") == "ISS 600 0 0 0 0 0 0 600 1 0"
+      expect rows_of(run_with_outage_file("start,end,note 2{line_end}"))[0]
+        == "A 600 0 0 0 0 0 0 600 1 0"
     }
 
-    expect run_with_outages("1799056900,1799057200")
-      == refusal("down: line 1: the header has no column called start")
+    expect run_with_outage_file("1799056900,1799057200")
+      == refusal("outages: line 1: the header has no column called start")
   })
 }
 
@@ -363,30 +346,34 @@ fn option_for(scale: Scale) -> Str {
   if scale is :minute { " --minutes" } else { "" }
 }
 
+// Returns a file of rows whose times are seconds from this midnight. An outage's first cell is a
+// note.
+fn model_file(header: Str, rows: [Row], midnight: Int) -> Text {
+  file_of(
+    header,
+    rows.map(row => "{row.satellite},{midnight + row.start},{midnight + row.end};").join(""),
+  )
+}
+
+fn model_files(first: Day, passes: [Row], outages: [Row]) -> Files {
+  Files {
+    passes: model_file("satellite,rise,set", passes, first.midnight()),
+    outages: model_file("note,start,end", outages, first.midnight()),
+  }
+}
+
 // Runs the command, with and without --minutes, on rows whose times are seconds from the start of
 // the week.
 fn expect_model_tables(first: Day, passes: [Row], outages: [Row], minimum: Int) {
-  midnight = first.midnight()
-  for (file, header, rows) in [
-    ("passes", "satellite,rise,set", passes),
-    ("outages", "note,start,end", outages),
-  ] {
-    lines = rows.map(row => "{row.satellite},{midnight + row.start},{midnight + row.end}\n")
-    write_file(file, "{header}\n{lines.join("")}")
-  }
-
+  files = model_files(first, passes, outages)
   for scale in Scale.all {
-    ran = run_command(
-      "passes --outages outages --week {first.text()} --minimum {minimum}{option_for(scale)}"
-    )
+    ran = run_files(files, "--week {first.text()} --minimum {minimum}{option_for(scale)}")
     if (passes + outages).any(row => row.is_too_late(first)) {
       expect ran.exit_code == 2 and ran.stdout.is_empty() and ran.stderr.contains("milliseconds")
       continue
     }
 
-    expect ran.exit_code == 0 and ran.stderr.is_empty()
-    expect ran.stdout.lines().map(line => line.words().list().join(" "))
-      == model.tables(first, passes, outages, minimum, scale)
+    expect lines_of(ran) == model.tables(first, passes, outages, minimum, scale)
   }
 }
 
@@ -464,29 +451,6 @@ test "the tables match the model in any week" (
 }
 
 // ## Booking
-
-const usual_limits: Str = "--minimum 120 --turnaround 60"
-
-// Each file's rows are given on one line, with a semicolon between them.
-fn run_booking(
-  passes: Str,
-  priorities: Str,
-  limits: Str = usual_limits,
-  outages: Str = "",
-) -> CommandResult {
-  write_file("passes", "satellite,rise,set\n{passes.replace(";", "\n")}")
-  write_file("ranks", "satellite,priority\n{priorities.replace(";", "\n")}")
-  write_file("outages", "start,end\n{outages.replace(";", "\n")}")
-  run_command("passes --outages outages --week 2027-01-04 --book ranks {limits}")
-}
-
-// Returns the output's lines with one space between cells, less the first title and the headings.
-fn rows_of(ran: CommandResult) -> List<Text> {
-  expect ran.exit_code == 0 and ran.stderr.is_empty()
-  ran.stdout.lines()[1..]
-    .filter(line => not line.is_empty() and not line.starts_with("satellite"))
-    .map(line => line.words().list().join(" "))
-}
 
 const clash: Str =
   "ISS,1799056800,1799057400;NOAA 19,1799057100,1799058000;Aqua,1799058600,1799058700"
@@ -604,15 +568,17 @@ test "a stretch that's too short to book blocks nobody" with scenarios {
 
 test "the first satellite that has no priority is named" with scenarios {
   with_tool(() => {
-    expect run_booking(chain, "A,1;B,2;C,3") == refusal("ranks: the satellite D has no priority")
-    expect run_booking(chain, "A,1;b,2;C,3") == refusal("ranks: the satellite B has no priority")
+    expect run_booking(chain, "A,1;B,2;C,3")
+      == refusal("priorities: the satellite D has no priority")
+    expect run_booking(chain, "A,1;b,2;C,3")
+      == refusal("priorities: the satellite B has no priority")
   })
 }
 
 test "a name that only looks the same lists nobody" with scenarios {
   with_tool(() => {
     expect run_booking("NOAA 19,1799056800,1799057400", "NOAA\u{a0}19,1")
-      == refusal("ranks: the satellite NOAA 19 has no priority")
+      == refusal("priorities: the satellite NOAA 19 has no priority")
   })
 }
 
@@ -625,7 +591,7 @@ test "a bad priority or a second listing is refused, with the file and the line"
   )
 
   with_tool(() => {
-    expect run_booking(clash, "NOAA 19,1;{row};Aqua,1") == refusal("ranks: {message}")
+    expect run_booking(clash, "NOAA 19,1;{row};Aqua,1") == refusal("priorities: {message}")
   })
 }
 
@@ -654,17 +620,15 @@ const monday = Day { year: 2027, month: 1, day: 4 }
 
 // As `expect_model_tables`, but with --book, and for the week that starts on `monday`.
 fn expect_model_bookings(passes: [Row], outages: [Row], minimum: Int, terms: model.Terms) {
-  midnight = monday.midnight()
-  for scale in Scale.all {
-    ran = run_booking(
-      passes.map(row => "{row.satellite},{midnight + row.start},{midnight + row.end}").join(";"),
-      terms.priorities.map((name, priority) => "{name},{priority}").join(";"),
-      "--minimum {minimum} --turnaround {terms.turnaround}{option_for(scale)}",
-      outages.map(row => "{midnight + row.start},{midnight + row.end}").join(";"),
-    )
+  ranks = terms.priorities.map((name, priority) => "{name},{priority}").join(";")
+  files = Files {
+    ..model_files(monday, passes, outages),
+    priorities: file_of("satellite,priority", ranks),
+  }
 
-    expect ran.exit_code == 0 and ran.stderr.is_empty()
-    expect ran.stdout.lines().map(line => line.words().list().join(" "))
+  options = "--week {monday.text()} --minimum {minimum} --turnaround {terms.turnaround}"
+  for scale in Scale.all {
+    expect lines_of(run_files(files, "{options}{option_for(scale)}"))
       == model.booked_tables(monday, passes, outages, minimum, terms, scale)
   }
 }
@@ -682,13 +646,6 @@ test "the bookings match the model" (
 }
 
 // ## Minutes
-
-// The files' rows are given as for `run_booking`.
-fn run_tally(passes: Str, options: Str = "--minutes", outages: Str = "") -> CommandResult {
-  write_file("passes", "satellite,rise,set\n{passes.replace(";", "\n")}")
-  write_file("outages", "start,end\n{outages.replace(";", "\n")}")
-  run_command("passes --outages outages {this_week} {options}")
-}
 
 const uneven: Str =
   "ISS,1799056800,1799057420;NOAA 19,1799057100,1799058040;Aqua,1799058600,1799058700"
@@ -708,7 +665,9 @@ test "the visible tables are shown in minutes" with scenarios {
     NOAA 19    2027-01-04T10:05:00Z  2027-01-04T10:20:40Z       16
 
     """
-  with_tool(() => { expect run_tally(uneven) == CommandResult { stdout: tables } })
+  with_tool(() => {
+    expect run_tally(uneven, "--minutes") == CommandResult { stdout: tables }
+  })
 }
 
 test "the booked tables are shown in minutes" with scenarios {
@@ -735,7 +694,7 @@ test "half a minute goes up, and a pass of 0 minutes is still listed" with scena
   passes = "A,1799056800,1799056829;B,1799056800,1799056830;"
     + "C,1799056800,1799056889;D,1799056800,1799056890"
   with_tool(() => {
-    expect rows_of(run_tally(passes)) == [
+    expect rows_of(run_tally(passes, "--minutes")) == [
       "A 0 0 0 0 0 0 0 0 1 1",
       "B 1 0 0 0 0 0 0 1 1 1",
       "C 1 0 0 0 0 0 0 1 1 1",
@@ -752,7 +711,7 @@ test "half a minute goes up, and a pass of 0 minutes is still listed" with scena
 test "minutes are split at midnight and by an outage" with scenarios {
   passes = "ISS,1799107000,1799107500;GEO,0,253402300799"
   with_tool(() => {
-    expect rows_of(run_tally(passes, outages: "1799107320,1799107380")) == [
+    expect rows_of(run_tally(passes, "--minutes", "1799107320,1799107380")) == [
       "GEO 1440 1439 1440 1440 1440 1440 1440 10079 2 0",
       "ISS 3 4 0 0 0 0 0 7 2 0",
       "Merged passes (SHORT is under 120 seconds)",
@@ -799,7 +758,7 @@ test "a booking of 0 minutes is still listed" with scenarios {
 
 test "the tables are in seconds without --minutes" with scenarios {
   with_tool(() => {
-    ran = run_tally(uneven, "")
+    ran = run_tally(uneven)
     expect ran.stdout.starts_with("Visible seconds,")
     expect rows_of(ran)[..3] == [
       "Aqua 100 0 0 0 0 0 0 100 1 1",
@@ -821,29 +780,23 @@ test "--minutes is refused a second time, or with a value" with scenarios {
 test "--minutes is refused a third time, or when the two stand apart" with scenarios {
   options = each("{this_week} --minutes --minutes --minutes", "--minutes {this_week} --minutes")
   with_tool(() => {
-    write_file("passes", "satellite,rise,set\n{usual_pass}")
-    expect run_command("passes {options}") == refusal("--minutes was given twice (see --help)")
+    expect run_files(Files { passes: passes_file(usual_pass) }, options)
+      == refusal("--minutes was given twice (see --help)")
   })
 }
 
 test "a file called --minutes isn't a second use of the option" with scenarios {
   with_tool(() => {
-    write_file("--minutes", monday_pass)
+    write_file("--minutes", passes_file(usual_pass))
     expect rows_of(run_command("{this_week} --minutes -- --minutes"))[0]
-      == "ISS 10 0 0 0 0 0 0 10 1 0"
+      == "A 10 0 0 0 0 0 0 10 1 0"
   })
-}
-
-// Returns the first satellite's row of totals, and then the length of each pass or booking.
-fn amounts_in(ran: CommandResult) -> (Text, List<Text>) {
-  rows = rows_of(ran)
-  (rows[0], rows.filter(row => row.contains("Z ")).filter_map(row => row.split(' ').get(3)))
 }
 
 test "in minutes, a day agrees with its own passes or bookings" with scenarios {
   passes = "A,1799056800,1799056960;A,1799143200,1799143365;A,1799150000,1799150165"
   with_tool(() => {
-    expect amounts_in(run_tally(passes)) == ("A 3 5 0 0 0 0 0 8 3 0", ["3", "3", "2"])
+    expect amounts_in(run_tally(passes, "--minutes")) == ("A 3 5 0 0 0 0 0 8 3 0", ["3", "3", "2"])
 
     booked = run_booking(passes, "A,1", "{usual_limits} --minutes")
     expect amounts_in(booked) == ("A 3 5 0 0 0 0 0 8 0 0 8", ["3", "3", "2"])
@@ -854,14 +807,14 @@ test "in minutes, a day agrees with its own passes or bookings" with scenarios {
 test "in minutes, days that a pass joins are rounded as one group" with scenarios {
   passes = "A,1799107170,1799107230;A,1799316000,1799316089;A,1799488800,1799488889"
   with_tool(() => {
-    expect amounts_in(run_tally(passes)) == ("A 1 0 0 2 0 1 0 4 3 3", ["1", "2", "1"])
+    expect amounts_in(run_tally(passes, "--minutes")) == ("A 1 0 0 2 0 1 0 4 3 3", ["1", "2", "1"])
   })
 }
 
 test "in minutes, a pass or a booking that ends at midnight joins no days" with scenarios {
   later = "A,1799143200,1799143340;A,1799316000,1799316145"
   with_tool(() => {
-    expect amounts_in(run_tally("A,1799107060,1799107200;{later}"))
+    expect amounts_in(run_tally("A,1799107060,1799107200;{later}", "--minutes"))
       == ("A 2 2 0 3 0 0 0 7 3 0", ["2", "2", "3"])
 
     passes = "A,1799107060,1799107500;{later};B,1799107260,1799107860"
@@ -901,8 +854,6 @@ test "short passes around the midnights match the model, with and without --book
 
 // ## Which fault is reported
 
-const usual_pass: Str = "A,1799056800,1799057400"
-
 test "a row with two faults is refused for its number, then its name, then its order"
     with scenarios {
   (passes, message) = each(
@@ -914,13 +865,13 @@ test "a row with two faults is refused for its number, then its name, then its o
     ),
   )
 
-  with_tool(() => { expect run_tally(passes, "") == refusal("passes: {message}") })
+  with_tool(() => { expect run_tally(passes) == refusal("passes: {message}") })
 }
 
 test "a bad priority is reported before its satellite's second listing" with scenarios {
   with_tool(() => {
     expect run_booking(usual_pass, "A,1;A,0")
-      == refusal("ranks: priority: must be 1 or more, on line 3")
+      == refusal("priorities: priority: must be 1 or more, on line 3")
   })
 }
 
@@ -932,14 +883,14 @@ test "a header's columns are checked one by one, and its numbers last" with scen
   )
 
   with_tool(() => {
-    expect run_with_outages("{header}\n") == refusal("down: {message}")
+    expect run_with_outage_file("{header}\n") == refusal("outages: {message}")
   })
 }
 
 test "a header below empty lines is refused by its own line" with scenarios {
   with_tool(() => {
-    write_file("passes", "\n\nsatellite,rise,set,2027\n")
-    expect run_command("passes {this_week}") == number_in_header("passes", 3)
+    expect run_files(Files { passes: "\n\nsatellite,rise,set,2027\n" })
+      == number_in_header("passes", 3)
   })
 }
 
@@ -948,8 +899,8 @@ test "passes are checked first, then outages, then priorities, and then who has 
   (passes, outages, priorities, message) = each(
     ("A,9,5", "9,5", "B,0", "passes: line 2: the pass sets before it rises"),
     (usual_pass, "9,5", "B,0", "outages: line 2: the outage ends before it starts"),
-    (usual_pass, "5,9", "B,0", "ranks: priority: must be 1 or more, on line 2"),
-    (usual_pass, "5,9", "B,1", "ranks: the satellite A has no priority"),
+    (usual_pass, "5,9", "B,0", "priorities: priority: must be 1 or more, on line 2"),
+    (usual_pass, "5,9", "B,1", "priorities: the satellite A has no priority"),
   )
 
   with_tool(() => {
@@ -962,7 +913,7 @@ test "passes are checked first, then outages, then priorities, and then who has 
 test "a booking can show a minute more than its pass" with scenarios {
   passes = "A,1799056800,1799056945;A,1799057000,1799057028;A,1799060000,1799060140"
   with_tool(() => {
-    expect rows_of(run_tally(passes)) == [
+    expect rows_of(run_tally(passes, "--minutes")) == [
       "A 5 0 0 0 0 0 0 5 3 1",
       "Merged passes (SHORT is under 120 seconds)",
       "A 2027-01-04T10:00:00Z 2027-01-04T10:02:25Z 2",
@@ -982,20 +933,18 @@ test "a booking can show a minute more than its pass" with scenarios {
 test "a finished day's minutes can change by one when a later pass is logged" with scenarios {
   (first, later) = ("A,1799056800,1799056945", "A,1799143200,1799143340")
   with_tool(() => {
-    expect amounts_in(run_tally(first)) == ("A 2 0 0 0 0 0 0 2 1 0", ["2"])
-    expect amounts_in(run_tally("{first};{later}")) == ("A 3 2 0 0 0 0 0 5 2 0", ["3", "2"])
+    expect amounts_in(run_tally(first, "--minutes")) == ("A 2 0 0 0 0 0 0 2 1 0", ["2"])
+    expect amounts_in(run_tally("{first};{later}", "--minutes"))
+      == ("A 3 2 0 0 0 0 0 5 2 0", ["3", "2"])
   })
 }
 
 test "a row that has joined the header goes unnoticed only if it leaves no number" with scenarios {
   with_tool(() => {
-    write_file("passes", "satellite,rise,set\n{usual_pass}")
-    write_file("down", "start,end,note1799056900,,repair")
-    expect rows_of(run_command("passes {this_week} --outages down"))[0]
+    expect rows_of(run_with_outage_file("start,end,note1799056900,,repair"))[0]
       == "A 600 0 0 0 0 0 0 600 1 0"
 
-    write_file("ranks", "satellite,priority,noteA,1,x")
-    expect run_command("passes {this_week} --book ranks --turnaround 60")
-      == number_in_header("ranks")
+    files = Files { passes: passes_file(usual_pass), priorities: "satellite,priority,noteA,1,x" }
+    expect run_files(files, "{this_week} --turnaround 60") == number_in_header("priorities")
   })
 }
