@@ -4,6 +4,23 @@ fn pass_of(satellite: Str, start: Int, end: Int) -> Pass {
   Pass { satellite, span: Span { start, end } }
 }
 
+type Kind = passes | outages | priorities
+
+// Returns the message that a file of this kind is refused with, or none if it's accepted.
+fn refusal_of(kind: Kind, text: Str) -> Text? {
+  {
+    match kind {
+      :passes => { _ = read_passes(text) }
+      :outages => { _ = read_outages(text) }
+      :priorities => { _ = read_priorities(text) }
+    }
+  } catch e {
+    return "{e}"
+  }
+
+  none
+}
+
 test "passes and outages are read in the order of their lines" {
   expect read_passes("satellite,rise,set\nNOAA 19,10,20\nISS,-5,-5\n")
     == [pass_of("NOAA 19", 10, 20), pass_of("ISS", -5, -5)]
@@ -54,6 +71,8 @@ test "a time isn't rounded or guessed at" {
   expect read_outages("start,end\n0,{time}\n") fails csv.RecordError { column: "end", line: 2, .. }
 }
 
+const repeated_heading: Str = "two columns have the same name, on line 1"
+
 test "a second column of the same name is refused, since either could be meant" {
   expect read_outages("start,end, Start\n1,9,5\n") fails csv.ParseError {
     kind: :duplicate_column,
@@ -69,10 +88,9 @@ test "a column that's read can't be repeated, wherever the two stand" {
   header.insert(each(0..=6), each("{name}", " {name.upper_ascii()}"))
 
   file = "{header.join(",")}\n1,1,1,1,1,1,1\n"
-  repeated = "{csv.ParseError { line: 1, kind: :duplicate_column }}"
   is_of_outages = name is "start" | "end"
-  expect refusal_of(file) == if is_of_outages { repeated } else { none }
-  expect refusal_of_passes(file) == if is_of_outages { none } else { repeated }
+  expect refusal_of(:outages, file) == if is_of_outages { repeated_heading } else { none }
+  expect refusal_of(:passes, file) == if is_of_outages { none } else { repeated_heading }
 }
 
 test "columns that aren't read may share a name" {
@@ -96,8 +114,8 @@ test "any span reads back, unless it has a time after the year 9999" (span: Span
     expect read_passes(passes) == [Pass { satellite: "a", span }]
   } else {
     is_start_late = span.start > end_of_9999
-    expect refusal_of(outages) == too_late(if is_start_late { "start" } else { "end" }, 2)
-    expect refusal_of_passes(passes) == too_late(if is_start_late { "rise" } else { "set" }, 2)
+    expect refusal_of(:outages, outages) == too_late(if is_start_late { "start" } else { "end" }, 2)
+    expect refusal_of(:passes, passes) == too_late(if is_start_late { "rise" } else { "set" }, 2)
   }
 }
 
@@ -123,8 +141,10 @@ test "a time after the year 9999 is refused in any column and row, however it's 
   at = each(0..=2)
   var rows = List<Text>.filled(2, "a,1,2")
   rows.insert(at, row)
-  expect refusal_of("cause,start,end\n{rows.join("\n")}") == too_late(outage_column, at + 2)
-  expect refusal_of_passes("satellite,rise,set\n{rows.join("\n")}") == too_late(pass_column, at + 2)
+  expect refusal_of(:outages, "cause,start,end\n{rows.join("\n")}")
+    == too_late(outage_column, at + 2)
+  expect refusal_of(:passes, "satellite,rise,set\n{rows.join("\n")}")
+    == too_late(pass_column, at + 2)
 }
 
 // A span that a file may have.
@@ -236,8 +256,8 @@ test "a row that has joined the header is never lost, wherever its times stand" 
 
   passes = layout.line(header) + layout.line(row)
   outages = passes.replace("rise", "start").replace("set", "end")
-  expect refusal_of_passes(passes)?.contains("line 1") == true
-  expect refusal_of(outages)?.contains("line 1") == true
+  expect refusal_of(:passes, passes)?.contains("line 1") == true
+  expect refusal_of(:outages, outages)?.contains("line 1") == true
 }
 
 const number_heading: Str =
@@ -259,28 +279,25 @@ test "a heading that's a whole number is refused in any file, however large or h
   var header: List<Text> = ["satellite", "rise", "set", "start", "end", "priority"]
   header.insert(each(0, 3, 6), heading)
   file = "{header.join(",")}\nISS,1,1,1,1,1,1\n"
-  expect refusal_of(file) == number_heading
-  expect refusal_of_passes(file) == number_heading
-  expect refusal_of_priorities(file) == number_heading
+  expect refusal_of(:outages, file) == number_heading
+  expect refusal_of(:passes, file) == number_heading
+  expect refusal_of(:priorities, file) == number_heading
 }
 
 test "a heading is a number just if it would be read as a time" (picks: List<u8>) {
   heading =
     picks.first_items(5).map(pick => ["0", "5", ".", "+", "-", " ", "e"][Int(pick) % 7]).join("")
-  is_time = refusal_of("start,end\n{heading},99999\n") is none
-  expect refusal_of("start,end,{heading}\n") == if is_time { number_heading } else { none }
+  is_time = refusal_of(:outages, "start,end\n{heading},99999\n") is none
+  expect refusal_of(:outages, "start,end,{heading}\n")
+    == if is_time { number_heading } else { none }
 }
 
 test "any missing column is reported before a heading that's a number" {
-  expect refusal_of("2027,start\n") == "line 1: the header has no column called end"
-  expect refusal_of_passes("2027,satellite,rise\n") == "line 1: the header has no column called set"
-  expect refusal_of_priorities("2027,satellite\n")
+  expect refusal_of(:outages, "2027,start\n") == "line 1: the header has no column called end"
+  expect refusal_of(:passes, "2027,satellite,rise\n")
+    == "line 1: the header has no column called set"
+  expect refusal_of(:priorities, "2027,satellite\n")
     == "line 1: the header has no column called priority"
-}
-
-fn refusal_of(outages: Str) -> Text? {
-  _ = read_outages(outages) catch e { return "{e}" }
-  none
 }
 
 test "a bad row is refused wherever it is, and not skipped" {
@@ -288,15 +305,16 @@ test "a bad row is refused wherever it is, and not skipped" {
   at = each(0..=3)
   var lines = List<Text>.filled(3, "1,2")
   lines.insert(at, bad_row)
-  expect refusal_of("start,end\n{lines.join("\n")}\n")?.contains("line {at + 2}") == true
+  expect refusal_of(:outages, "start,end\n{lines.join("\n")}\n")?.contains("line {at + 2}") == true
 }
 
 test "a refusal says what's wrong" {
-  expect refusal_of("start,end\n5,4") == "line 2: the outage ends before it starts"
-  expect refusal_of("start,end\n5,noon") == "end: must be a whole number, on line 2"
-  expect refusal_of("start,end\n-9223372036854775809,4")
+  expect refusal_of(:outages, "start,end\n5,4") == "line 2: the outage ends before it starts"
+  expect refusal_of(:outages, "start,end\n5,noon") == "end: must be a whole number, on line 2"
+  expect refusal_of(:outages, "start,end\n-9223372036854775809,4")
     == "start: must be a whole number, on line 2"
-  expect refusal_of("start,end\n ,4") == "start: is empty, but must be a whole number, on line 2"
+  expect refusal_of(:outages, "start,end\n ,4")
+    == "start: is empty, but must be a whole number, on line 2"
 }
 
 // Each of these is valid CSV, in which one cell holds all that's between the two quotes.
@@ -313,7 +331,7 @@ test "stray quotes can't swallow an outage" {
     ("start,end,note\n1,2,\"\n3,\",Ann\n", 2),
   )
 
-  expect refusal_of(text) == broken_cell(line)
+  expect refusal_of(:outages, text) == broken_cell(line)
 }
 
 // These aren't valid CSV, but that only shows some lines below the stray quote.
@@ -324,7 +342,7 @@ test "a stray quote is reported where it is, and not at a good line that closes 
     ("start,end,note,by\n1,2,\"new\nbolts\",\"Ann\n", 2),
   )
 
-  expect refusal_of(text) == broken_cell(line)
+  expect refusal_of(:outages, text) == broken_cell(line)
 }
 
 test "a wrong quote or CR on a row's first line is reported as that" {
@@ -335,7 +353,7 @@ test "a wrong quote or CR on a row's first line is reported as that" {
     ("storm\rwind", csv.ErrorKind.bare_cr),
   )
 
-  expect refusal_of("start,end,note\n1,2,ok\n\n3,4,{note}\n5,6,ok\n")
+  expect refusal_of(:outages, "start,end,note\n1,2,ok\n\n3,4,{note}\n5,6,ok\n")
     == "{csv.ParseError { line: 4, kind: expected }}"
 }
 
@@ -439,8 +457,8 @@ test "a line break in any cell is refused, by the line where its row begins" (
   cell.insert(Int(position) % (cell.size + 1), each("\n", "\r", "\r\n"))
   file = layout.file(rows[0], rows[1..])
   line = 1 + at * if layout.has_blank_lines { 2 } else { 1 }
-  expect refusal_of(file) == broken_cell(line)
-  expect refusal_of_passes(file) == broken_cell(line)
+  expect refusal_of(:outages, file) == broken_cell(line)
+  expect refusal_of(:passes, file) == broken_cell(line)
 }
 
 test "a note may have several numbers, but not several lines" {
@@ -452,7 +470,7 @@ test "a note may have several numbers, but not several lines" {
     "storm\nwind, hail, rain",
   )
 
-  expect refusal_of("start,end,note\n1,2,\"{note}\"\n") == broken_cell(2)
+  expect refusal_of(:outages, "start,end,note\n1,2,\"{note}\"\n") == broken_cell(2)
 }
 
 // Pieces of a name, and what a person sees of each in the tables.
@@ -492,13 +510,13 @@ test "names are accepted just if a person can see each, and tell them apart" (
     file.add("{name.text},0,1\n")
     line = at + 2
     if name.seen.is_empty() {
-      expect refusal_of_passes(file) == "line {line}: the satellite has no name"
+      expect refusal_of(:passes, file) == "line {line}: the satellite has no name"
       return
     }
 
     if names[..at].find_where(other => other.seen == name.seen) is some(first)
         and names[first].text != name.text {
-      expect refusal_of_passes(file)
+      expect refusal_of(:passes, file)
         == "line {line}: the name looks like the one on line {first + 2}, but its characters differ"
       return
     }
@@ -526,11 +544,11 @@ test "a heading repeats a column just if a person would see the same word, in an
   header = if is_first { "{text.join("")},{others}" } else { "{others},{text.join("")}" }
   file = "{header}\n1,1,1,1,1,1,1\n"
   is_alike = seen.join("").trim().lower_ascii() == name
-  refusal = if is_alike { "{csv.ParseError { line: 1, kind: :duplicate_column }}" } else { none }
-  expect refusal_of(file) == if name is "start" | "end" { refusal } else { none }
-  expect refusal_of_passes(file)
+  refusal = if is_alike { repeated_heading } else { none }
+  expect refusal_of(:outages, file) == if name is "start" | "end" { refusal } else { none }
+  expect refusal_of(:passes, file)
     == if name is "satellite" | "rise" | "set" { refusal } else { none }
-  expect refusal_of_priorities(file)
+  expect refusal_of(:priorities, file)
     == if name is "satellite" | "priority" { refusal } else { none }
 }
 
@@ -541,7 +559,7 @@ test "no character gives two satellites the same printed name" {
     shown = unicode.format_table([[name]], [])
     for other in ["ab", "a\u{fffd}b"] {
       if other != name and unicode.format_table([[other]], []) == shown {
-        expect refusal_of_passes("satellite,rise,set\n{other},0,1\n\"{name}\",0,1\n") is not none
+        expect refusal_of(:passes, "satellite,rise,set\n{other},0,1\n\"{name}\",0,1\n") is not none
       }
     }
   }
@@ -554,15 +572,17 @@ fn chars_where(is_wanted: fn(Char) -> Bool) -> List<Char> {
 test "no kind of white space in place of a name's space makes a second satellite" {
   for space in chars_where(char => char.is_space() and char is not ' ' | '\n' | '\r') {
     name = "NOAA{space}19"
-    expect refusal_of_passes("satellite,rise,set\nNOAA 19,0,1\n{name},0,1\n")?.starts_with("line 3")
+    expect refusal_of(:passes, "satellite,rise,set\nNOAA 19,0,1\n{name},0,1\n")
+        ?.starts_with("line 3")
       == true
-    expect refusal_of_priorities("satellite,priority\nNOAA 19,1\n{name},2\n")?.starts_with("line 3")
+    expect refusal_of(:priorities, "satellite,priority\nNOAA 19,1\n{name},2\n")
+        ?.starts_with("line 3")
       == true
 
     // Alone, it's refused just if the tables couldn't print it.
     is_printed = unicode.format_table([[name]], []).contains(name)
-    expect (refusal_of_passes("satellite,rise,set\n{name},0,1\n") is none) == is_printed
-    expect (refusal_of_priorities("satellite,priority\n{name},1\n") is none) == is_printed
+    expect (refusal_of(:passes, "satellite,rise,set\n{name},0,1\n") is none) == is_printed
+    expect (refusal_of(:priorities, "satellite,priority\n{name},1\n") is none) == is_printed
 
     expect read_passes("satellite,rise,set\n{space}NOAA 19{space},0,1\n")
       == [pass_of("NOAA 19", 0, 1)]
@@ -601,16 +621,6 @@ test "a Braille cell with dots can be seen" {
   }
 }
 
-fn refusal_of_passes(passes: Str) -> Text? {
-  _ = read_passes(passes) catch e { return "{e}" }
-  none
-}
-
-fn refusal_of_priorities(priorities: Str) -> Text? {
-  _ = read_priorities(priorities) catch e { return "{e}" }
-  none
-}
-
 test "priorities read back, however the file is laid out" (
   layout: Layout,
   priorities: Map<Words, Priority>,
@@ -646,7 +656,7 @@ test "a bad priority is refused by its line" {
     ("9223372036854775808", "is too large for 64 bits"),
   )
 
-  expect refusal_of_priorities("satellite,priority\nAqua,1\nISS,{cell}\n")
+  expect refusal_of(:priorities, "satellite,priority\nAqua,1\nISS,{cell}\n")
     == "priority: {message}, on line 3"
 }
 
@@ -657,18 +667,18 @@ test "a satellite can't be listed twice, even with one priority or under a look-
     ("ISS\u{200e},2", "the name looks like the one on line 2, but its characters differ"),
   )
 
-  expect refusal_of_priorities("satellite,priority\nISS,1\niss,1\n{row}\n") == "line 4: {message}"
+  expect refusal_of(:priorities, "satellite,priority\nISS,1\niss,1\n{row}\n") == "line 4: {message}"
 }
 
 test "a file of priorities keeps the other files' rules on headings, cells and names" {
   (text, message) = each(
     ("", "line 1: the header has no column called satellite"),
     ("satellite,rank\n", "line 1: the header has no column called priority"),
-    ("priority,satellite,Priority\n", "{csv.ParseError { line: 1, kind: :duplicate_column }}"),
+    ("priority,satellite,Priority\n", repeated_heading),
     ("satellite,priority\nISS\n", "{csv.ParseError { line: 2, kind: :wrong_cell_count }}"),
     ("satellite,priority,note\nISS,1,\"\nAqua,2,\"\n", "{broken_cell(2)}"),
     ("satellite,priority\n\u{200e},1\n", "line 2: the satellite has no name"),
   )
 
-  expect refusal_of_priorities(text) == message
+  expect refusal_of(:priorities, text) == message
 }

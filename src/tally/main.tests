@@ -1,6 +1,5 @@
 // These tests run the real main on a simulated machine. They're in sections by the rule that they
 // check, and runs.tests has the helpers that run the command.
-import csv
 import server/scenarios { CommandResult, run_command, write_file }
 import ./model { Day, Row, Scale }
 import ./runs {
@@ -672,10 +671,12 @@ test "a quoted note on one line is read, though the file has no last line break"
 
 // ## Headings
 
+const repeated_heading: Str = "two columns have the same name, on line 1"
+
 test "a second end is refused, though another column follows it" with scenarios {
   with_tool(() => {
     expect run_with_outage_file("start,end,end,note\n1799056900,1799057000,1799057200,overran\n")
-      == refusal("outages: {csv.ParseError { line: 1, kind: :duplicate_column }}")
+      == refusal("outages: {repeated_heading}")
   })
 }
 
@@ -683,7 +684,7 @@ test "a second end is refused, though a character that doesn't show hides it" wi
   header = each("start,end,end\u{a0}", "start,end,end\u{200b}", "start,E\u{200b}ND,end")
   with_tool(() => {
     expect run_with_outage_file("{header}\n1799056900,1799057000,1799057200\n")
-      == refusal("outages: {csv.ParseError { line: 1, kind: :duplicate_column }}")
+      == refusal("outages: {repeated_heading}")
   })
 }
 
@@ -773,8 +774,8 @@ test "a bad priority is reported before its satellite's second listing" with sce
 
 test "a header's columns are checked one by one, and its numbers last" with scenarios {
   (header, message) = each(
-    ("start,end,end,2027", "two columns have the same name, on line 1"),
-    ("start,start", "two columns have the same name, on line 1"),
+    ("start,end,end,2027", repeated_heading),
+    ("start,start", repeated_heading),
     ("end,end", "line 1: the header has no column called start"),
   )
 
