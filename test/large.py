@@ -2,25 +2,18 @@
 # Runs the built program, $PROGRAM, on a week of a large constellation. Every satellite's printed
 # numbers have to add up, and some are compared with a model that marks each second of the week.
 import collections
-import datetime
-import os
 import random
 import re
 import subprocess
-import tempfile
 
+import large_week
 import minutes
+from large_week import DAY, START, WEEK, second_of_week
 
-DAY = 86_400
-WEEK = 7 * DAY
-START = 1_799_020_800  # 2027-01-04
 MINIMUM = 120
 
 rng = random.Random(1)
-
-# A library's scripts start in the project's own folder.
-scratch = tempfile.TemporaryDirectory()
-os.chdir(scratch.name)
+large_week.enter_scratch_folder()
 
 
 def random_span(longest):
@@ -33,24 +26,16 @@ passes["busy"] = [random_span(5) for _ in range(200_000)]
 passes["geostationary"] = [(-DAY, WEEK + DAY)] * 10_000
 outages = [random_span(300) for _ in range(500)]
 
-rows = [f"{name},{START + a},{START + b}\n" for name, own in passes.items() for a, b in own]
+rows = [(name, a, b) for name, own in passes.items() for a, b in own]
 rng.shuffle(rows)
-with open("passes.csv", "w") as file:
-    file.writelines(["satellite,rise,set\n"] + rows)
-with open("outages.csv", "w") as file:
-    file.writelines(["start,end\n"] + [f"{START + a},{START + b}\n" for a, b in outages])
+large_week.write_passes(rows)
+large_week.write_csv("outages.csv", "start,end", (f"{START + a},{START + b}" for a, b in outages))
 
-command = [os.environ["PROGRAM"], "passes.csv", "--outages", "outages.csv"]
-command += ["--week", "2027-01-04", "--minimum", str(MINIMUM)]
-output = subprocess.run(command, check=True, stdout=subprocess.PIPE, text=True, timeout=60).stdout
+command = large_week.command_for(MINIMUM, "--outages", "outages.csv")
+output = large_week.output_of(command)
 totals_table, passes_table = (
     [line.split() for line in table.splitlines()[2:]] for table in output.split("\n\n")
 )
-
-
-def second_of_week(timestamp):
-    moment = datetime.datetime.fromisoformat(timestamp.replace("Z", "+00:00"))
-    return int(moment.timestamp()) - START
 
 
 def model(name):

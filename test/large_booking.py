@@ -2,43 +2,26 @@
 # Has the built program, $PROGRAM, book weeks of a million passes, and checks every row it prints.
 import bisect
 import collections
-import datetime
-import os
 import random
-import subprocess
-import tempfile
 
+import large_week
 import minutes
+from large_week import DAY, WEEK, second_of_week
 
-DAY = 86_400
-WEEK = 7 * DAY
-START = 1_799_020_800  # 2027-01-04
-
-# A library's scripts start in the project's own folder.
-scratch = tempfile.TemporaryDirectory()
-os.chdir(scratch.name)
-
-
-def second_of_week(timestamp):
-    moment = datetime.datetime.fromisoformat(timestamp.replace("Z", "+00:00"))
-    return int(moment.timestamp()) - START
+large_week.enter_scratch_folder()
 
 
 def check(passes, priorities, minimum, turnaround, expected):
     """Passes and bookings are (name, start, end), in the week. No passes need merging."""
     assert len(passes) == 1_000_000
-    with open("passes.csv", "w") as file:
-        file.write("satellite,rise,set\n")
-        file.writelines(f"{name},{START + a},{START + b}\n" for name, a, b in passes)
-    with open("priorities.csv", "w") as file:
-        file.write("satellite,priority\n")
-        file.writelines(f"{name},{priority}\n" for name, priority in priorities.items())
+    large_week.write_passes(passes)
+    lines = (f"{name},{priority}" for name, priority in priorities.items())
+    large_week.write_csv("priorities.csv", "satellite,priority", lines)
 
-    command = [os.environ["PROGRAM"], "passes.csv", "--week", "2027-01-04"]
-    command += ["--minimum", str(minimum), "--book", "priorities.csv"]
-    command += ["--turnaround", str(turnaround)]
-    ran = subprocess.run(command, check=True, stdout=subprocess.PIPE, text=True, timeout=60)
-    shares, bookings = (table.splitlines() for table in ran.stdout.split("\n\n"))
+    options = ["--book", "priorities.csv", "--turnaround", str(turnaround)]
+    command = large_week.command_for(minimum, *options)
+    output = large_week.output_of(command)
+    shares, bookings = (table.splitlines() for table in output.split("\n\n"))
 
     whole = set(passes)
     daily = collections.defaultdict(lambda: [0] * 7)
@@ -60,7 +43,7 @@ def check(passes, priorities, minimum, turnaround, expected):
         totals = [booked, unusable[name], usable[name] - booked, unusable[name] + usable[name]]
         assert line.split() == [name, *map(str, daily[name] + totals)], line
 
-    minutes.check(command, ran.stdout)
+    minutes.check(command, output)
 
 
 def model(passes, priorities, minimum, turnaround):

@@ -1,7 +1,8 @@
 # For the large scripts: compares the tables in minutes with the same tables in seconds.
 import collections
 import datetime
-import subprocess
+
+import large_week
 
 Span = collections.namedtuple("Span", "start end seconds minutes")
 
@@ -38,14 +39,12 @@ def check_groups(seconds, minutes, spans, midnights):
 
 def check(command, in_seconds):
     """Runs the command again with --minutes. `in_seconds` is what it printed without."""
-    ran = subprocess.run(
-        [*command, "--minutes"], check=True, stdout=subprocess.PIPE, text=True, timeout=60
-    )
+    in_minutes = large_week.output_of([*command, "--minutes"])
     totals, spans = (table.splitlines() for table in in_seconds.split("\n\n"))
-    new_totals, new_spans = (table.splitlines() for table in ran.stdout.split("\n\n"))
+    new_totals, new_spans = (table.splitlines() for table in in_minutes.split("\n\n"))
     assert (len(totals), len(spans)) == (len(new_totals), len(new_spans))
 
-    first = datetime.date.fromisoformat(command[command.index("--week") + 1])
+    first = datetime.date.fromisoformat(large_week.FIRST_DAY)
     midnights = [f"{first + datetime.timedelta(days)}T00:00:00Z" for days in range(8)]
     by_satellite = collections.defaultdict(list)
     for line, new_line in zip(spans[2:], new_spans[2:]):
