@@ -31,11 +31,7 @@
 ## Other rules
 
 ### Passes and outages
-- Passes that touch, where one sets at the second that the next rises, merge into one.
-- An outage in the middle of a pass leaves two passes, and each is judged by its own length. Midnight
-  splits only the daily totals, and the pass stays whole.
 - A pass is judged by what's left of it in this week, even if only the week's edge makes it short.
-- Short passes count in the totals.
 - Satellites that are in view at once each count their visible seconds. So only the bookings have a
   total over all satellites. One of visible seconds would look like antenna time and not be.
 - A pass or an outage of no length is accepted and changes no total. One that ends before it starts is
