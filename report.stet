@@ -80,8 +80,12 @@ pub proof fn days_agree_with_bookings(schedule: Schedule, name: Text, unit: Unit
 }
 
 // **A share's row shows its seconds, and adds up as it's printed.**
-pub proof fn share_rows_add_up(name: Str, share: Share, unit: Unit) {
-  spec row = share_row(name, ShareAmounts.of(share, unit))
+pub proof fn share_rows_add_up(schedule: Schedule, name: Text, unit: Unit) {
+  require schedule.shares.has(name)
+
+  spec share = schedule.shares[name]
+  spec amounts = ScheduleAmounts.of(schedule, unit).shares[name]
+  spec row = share_row(name, amounts)
   claim row.size == 12 and shows_days(row, share.booked.week, name, share.booked.passes, unit)
   claim shows_amount(row[9], share.unusable, unit) and shows_amount(row[10], share.displaced, unit)
   claim shows(row[11], unit.nearest(share.visible))
@@ -92,6 +96,11 @@ pub proof fn share_rows_add_up(name: Str, share: Share, unit: Unit) {
   )
 
   claim number_in(row[8]) + number_in(row[9]) + number_in(row[10]) == number_in(row[11])
+
+  prove amounts.booked.stand_for(share.booked, unit)
+  prove every day, amount in amounts.booked.days {
+    unit.is_near(amount, share.booked.passes.count_in(day_span(share.booked.week.first_day + day)))
+  }
 }
 
 fn dates_of(week: Week) -> Text {
@@ -191,9 +200,7 @@ fn totals_row(satellite: Satellite, minimum: Int, unit: Unit) -> List<Text> {
 
 // Returns the cells that both kinds of totals begin with: the name, each day, and the week.
 fn days_row(name: Str, amounts: Amounts) -> List<Text> {
-  claim result.size == 9 and result[0] == name and shows(result[8], amounts.total)
-  claim every day, amount in amounts.days { shows(result[1 + day], amount) }
-  claim days_in(result) == amounts.days
+  claim result.size == 9 and begins_with(result, name, amounts)
 
   // A row of totals has up to 12 cells, and to grow to that would leave it with room for 16.
   var row = List<Text>()
@@ -260,7 +267,7 @@ fn shares_table(week: Week, shares: Map<Text, ShareAmounts>) -> List<List<Text>>
 }
 
 fn share_row(name: Str, share: ShareAmounts) -> List<Text> {
-  claim result.size == 12 and result[..9] == days_row(name, share.booked)
+  claim result.size == 12 and begins_with(result, name, share.booked)
   claim shows(result[9], share.unusable)
     and shows(result[10], share.displaced)
     and shows(result[11], share.visible)
@@ -340,6 +347,15 @@ spec fn shows_amount(cell: Str, seconds: Int, unit: Unit) -> Bool {
 // Whether the cell reads as this Unix second.
 spec fn shows_time(cell: Str, second: Int) -> Bool {
   time.parsed_timestamp(cell) is some((seconds, nanos, _)) and seconds == second and nanos == 0
+}
+
+// Whether the row begins with the name, and the amounts for each day and for the week.
+spec fn begins_with(row: [Text], name: Str, amounts: Amounts) -> Bool {
+  row.size >= 9
+    and row[0] == name
+    and (every day, amount in amounts.days { shows(row[1 + day], amount) })
+    and days_in(row) == amounts.days
+    and shows(row[8], amounts.total)
 }
 
 // Whether the row begins with the name, and the timeline's seconds on each of the week's days and
