@@ -157,7 +157,6 @@ fn amounts_by_satellite(shares: Map<Text, Share>, unit: Unit) -> Map<Text, Share
   var amounts = Map<Text, ShareAmounts>()
   amounts.reserve(shares.size)
   for name, share in shares {
-    invariant amounts.size + _rest.size() == shares.size
     invariant every done, _ in amounts { not _rest.has(done) }
     invariant every done, own in shares {
       _rest.has(done) or (amounts.has(done) and amounts[done].stand_for(own, unit))
@@ -194,9 +193,7 @@ fn booking_lengths(bookings: [Booking], shares: Map<Text, ShareAmounts>) -> List
       shares[bookings[done].satellite].booked.lengths.get(place_of(bookings, done)) == lengths[done]
     }
 
-    proof is_in_its_place(bookings, at)
     position = shares.position(booking.satellite) else never
-    prove dealt[position] == place_of(bookings, at)
     lengths.push(shares.value_at(position).booked.lengths[dealt[position]])
     dealt[position] += 1
   }

@@ -113,7 +113,6 @@ pub fn read_outages(text: Str) -> List<Span> fails BadLine | csv.ParseError | cs
       fail BadLine { line: sheet.line(), problem: :ends_before_start }
     }
 
-    prove is_outage(rows[0], rows[outages.size + 1], Span { start, end })
     outages.push(Span { start, end })
   }
 

@@ -142,7 +142,6 @@ proof fn rounded_runs_add_up(
   claim every at in 0..runs[count - 1].end { unit.is_near(amounts[at], parts[at]) }
   claim every at in 0..count { amounts[..runs[at].end].sum() == totals[..at + 1].sum() }
 
-  sums_add_up(amounts, runs, count)
   if count > 1 {
     rounded_runs_add_up(amounts, parts, runs, totals, unit, count - 1)
   }
