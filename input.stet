@@ -65,7 +65,7 @@ pub fn read_passes(text: Str) -> List<Pass> fails BadLine | csv.ParseError | csv
   spec rows = rows_of(text)
   var passes = List<Pass>(), names = Names {}
   var (sheet, columns) = Sheet.open(text, ["satellite", "rise", "set"])
-  [satellite_column, rise_column, set_column] = columns
+  [satellite_column, rise_column, set_column] = columns else never
   while sheet.next_row() {
     invariant sheet.has_read(rows, passes.size)
     invariant every at, pass in passes { is_pass(rows[0], rows[at + 1], pass) }
@@ -100,7 +100,7 @@ pub fn read_outages(text: Str) -> List<Span> fails BadLine | csv.ParseError | cs
   spec rows = rows_of(text)
   var outages = List<Span>()
   var (sheet, columns) = Sheet.open(text, ["start", "end"])
-  [start_column, end_column] = columns
+  [start_column, end_column] = columns else never
   while sheet.next_row() {
     invariant sheet.has_read(rows, outages.size)
 
@@ -132,7 +132,7 @@ pub fn read_priorities(text: Str) -> Map<Text, Priority>
   spec rows = rows_of(text)
   var priorities = Map<Text, Priority>(), names = Names {}
   var (sheet, columns) = Sheet.open(text, ["satellite", "priority"])
-  [satellite_column, priority_column] = columns
+  [satellite_column, priority_column] = columns else never
   while sheet.next_row() {
     invariant sheet.has_read(rows, priorities.size)
     invariant every at, entry in priorities.entry_list() {

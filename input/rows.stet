@@ -1,8 +1,6 @@
 // The header and the rows of a CSV file, under the rules that all three files share.
 part of input
 
-import arrays
-
 const line_ends = ascii_set("\r\n")
 
 // A file whose header has been accepted, and that's read a row at a time. A check that every file
@@ -12,20 +10,23 @@ type Sheet { reader: csv.Reader, width: Size }
 type Column { name: Text, at: Size }
 
 // Reads the header, and finds the columns with these names, in this order.
-fn Sheet.open<n>(text: Str, names: [Str; n]) -> (Sheet, [Column; n]) {
-  proved require n > 0
+fn Sheet.open(text: Str, names: [Str]) -> (Sheet, List<Column>) {
+  proved require names.size > 0
   spec rows = rows_of(text)
   claim if succeeds and result is (sheet, columns) {
-    sheet.has_read(rows, 0) and has_plain_header(rows[0], names) and every at, column in columns {
-      column.at < sheet.width and is_called(rows[0][column.at], names[at])
-    }
+    sheet.has_read(rows, 0)
+      and has_plain_header(rows[0], names)
+      and columns.size == names.size
+      and every at, column in columns {
+        column.at < sheet.width and is_called(rows[0][column.at], names[at])
+      }
   }
 
   // `csv.named_reader` would refuse any heading that's repeated, even over columns that aren't
   // read. An empty file leaves a header with no cells.
   var reader = csv.reader(text, ',')
   _ = read_one_line(edit reader)
-  columns = arrays.map(names, name => find_column(reader, name))
+  columns = names.map(name => find_column(reader, name))
   check_no_number_heading(reader)
   (Sheet { width: reader.row.size, reader }, columns)
 }
